@@ -1,0 +1,41 @@
+// Matches each tap to a cut.
+import ./cuts { Slices }
+
+// `position` and `speed` are the spindle's at the moment of the tap, in ticks and turns a second.
+pub data Tap { position: Int, speed: F64, cut: Int, is_credited: Bool }
+
+// All the taps of one try at a part, oldest first.
+pub type Attempt { pub readonly slices: Slices, pub readonly taps: List<Tap> }
+  // No cut is nearer to a tap than the one that it's matched to.
+  claim every tap in @taps {
+    every other: Int {
+      cuts.distance(tap.position, tap.cut, @slices) <= cuts.distance(tap.position, other, @slices)
+    }
+  }
+  // No cut is credited twice.
+  claim every later in 0..@taps.size {
+    every earlier in 0..later {
+      if @taps[earlier].is_credited and @taps[later].is_credited {
+        @taps[earlier].cut != @taps[later].cut
+      }
+    }
+  }
+
+pub fn Attempt.new(slices: Slices) -> Attempt { Attempt { slices, taps: [] } }
+
+// A second tap at a cut stays matched to it. Moving it to a free neighbor would steal the credit
+// for a cut that the player is still about to tap.
+pub fn Attempt.tap(edit self, position: Int, speed: F64) {
+  spec count = old @taps.size
+  claim @slices == old @slices
+  claim @taps.size == count + 1 and identical(@taps[..count], old @taps[..])
+  claim @taps[count].position == position
+
+  // A tap is refused credit only if its cut has had it already.
+  claim @taps[count].is_credited
+    or any earlier in old @taps { earlier.is_credited and earlier.cut == @taps[count].cut }
+
+  cut = cuts.nearest(position, @slices)
+  is_credited = not @taps.any(tap => tap.is_credited and tap.cut == cut)
+  @taps.push(Tap { position, speed, cut, is_credited })
+}
