@@ -1,0 +1,110 @@
+// Turns the spindle a sample at a time, and clicks wherever a cut passes a fork that's down.
+import ./cuts { Slices }
+import ./drum { Drum }
+
+pub const voice_count = 5
+
+const drum_hertz = [205.0, 340.0, 470.0, 265.0, 590.0]
+
+// How much of each voice goes to the right ear.
+const pans = [0.36, 0.62, 0.48, 0.7, 0.3]
+
+// The page sends a speed once a frame. Gliding to it hides the steps.
+const glide_seconds = 0.015
+
+// `taps` counts up, so orders that are sent twice don't sound a tap twice.
+pub data Part { slices: Slices = 1, is_held: Bool = false, taps: Int = 0 }
+
+// What the page wants to hear. `speed` is in turns a second, and there's a part for each voice.
+pub data Orders { speed: F64, parts: List<Part>, is_muted: Bool = false }
+
+type Voice { part: Part = Part {}, drum: Drum, pan: F64 }
+
+pub type Synth {
+  pub readonly position: Int,
+  pub readonly speed: F64,
+  wanted_speed: F64,
+  sample_rate: F64,
+  voices: List<Voice>,
+  is_muted: Bool = false,
+}
+
+pub fn Synth.new(sample_rate: F64, position: Int, speed: F64) -> Synth {
+  voices = List.filled_by(voice_count, i => Voice { drum: Drum(drum_hertz[i]), pan: pans[i] })
+  Synth { position, speed, wanted_speed: speed, sample_rate, voices }
+}
+
+pub fn Synth.obey(edit self, orders: Orders) {
+  @wanted_speed = orders.speed
+  @is_muted = orders.is_muted
+  for i, edit voice in @voices {
+    part = orders.parts.get(i) else Part {}
+    if part.taps > voice.part.taps { voice.drum.click(0.0) }
+    voice.part = part
+  }
+}
+
+// Fills a block with left and right samples in turn.
+pub fn Synth.fill(edit self, edit block: [F32]) {
+  // A held pancake clicks once for each cut that passes, and any other doesn't click at all.
+  claim clicked_at_each_cut(old @voices, @voices, old @position, @position)
+
+  spec (before, from) = (@voices, @position)
+  for edit voice in @voices {
+    voice.drum.tune(@speed * F64(voice.part.slices), @sample_rate)
+  }
+
+  for frame in 0..block.size / 2 {
+    invariant clicked_at_each_cut(before, @voices, from, @position)
+
+    @turn_one_sample()
+    (left, right) = @mix()
+    block[2 * frame] = F32(left)
+    block[2 * frame + 1] = F32(right)
+  }
+}
+
+fn Synth.turn_one_sample(edit self) {
+  claim clicked_at_each_cut(old @voices, @voices, old @position, @position)
+
+  @speed += (@wanted_speed - @speed) / (glide_seconds * @sample_rate)
+  from = @position
+  @position += max(cuts.to_ticks(@speed / @sample_rate), 0)
+  for edit voice in @voices { voice.turn(from, @position) }
+}
+
+fn Voice.turn(edit self, from: Int, to: Int) {
+  require from <= to
+  claim @part == old @part and @drum.clicks == old @drum.clicks + clicks_due(@part, from, to)
+
+  if not @part.is_held { return }
+  first = cuts.next_cut(from, @part.slices)
+  for cut in first..cuts.next_cut(to, @part.slices) {
+    invariant @part == old @part and @drum.clicks == old @drum.clicks + cut - first
+
+    @drum.click(F64(to - cuts.position_of(cut, @part.slices)) / F64(to - from))
+  }
+}
+
+fn Synth.mix(edit self) -> (F64, F64) {
+  var left = 0.0, right = 0.0
+  for edit voice in @voices {
+    sample = voice.drum.next_sample()
+    left += sample * (1.0 - voice.pan)
+    right += sample * voice.pan
+  }
+
+  // Every fork clicks at once on the starting line, and tanh keeps that peak from clipping.
+  if @is_muted { (0.0, 0.0) } else { (left.tanh(), right.tanh()) }
+}
+
+spec fn clicks_due(part: Part, from: Int, to: Int) -> Int {
+  if part.is_held { cuts.passed(from, to, part.slices) } else { 0 }
+}
+
+spec fn clicked_at_each_cut(before: [Voice], after: [Voice], from: Int, to: Int) -> Bool {
+  after.size == before.size and every i in 0..before.size {
+    after[i].part == before[i].part
+      and after[i].drum.clicks == before[i].drum.clicks + clicks_due(before[i].part, from, to)
+  }
+}
