@@ -1,0 +1,99 @@
+// The spindle as the page sees it, with the crank and the flywheel that drive it.
+//
+// A pace is the crank's turns a second, and a speed is the spindle's. Times are in milliseconds.
+import ./cuts
+
+pub const top_pace = 2.5
+
+// No hand can crank 65 times a second, so the gears multiply a fast pace far more than a slow one.
+const gearing = 2.6
+
+// A sweep is slow enough to hear the clicks fuse. This is its change of pace in a second.
+const sweep_rate = 0.3
+
+// How long the hand's pace is averaged for, and how long the flywheel takes to follow it.
+const hand_seconds = 0.15
+const flywheel_seconds = 0.8
+
+// A flywheel that's let go below this pace comes to rest.
+const least_pace = 0.03
+
+pub fn speed_at(pace: F64) -> F64 { (gearing * pace).sinh() / gearing }
+
+pub fn pace_for(speed: F64) -> F64 { (gearing * speed).asinh() / gearing }
+
+// `wound` is how far the hand has turned the crank since the last frame.
+type Drive = coasting | sweeping(to_pace: F64) | by_hand(wound: F64, hand_pace: F64)
+
+pub type Spindle {
+  pub readonly position: Int = 0,
+  pub readonly time: F64 = 0.0,
+  pub readonly pace: F64,
+  // In turns, clockwise from the top.
+  pub readonly crank_angle: F64 = 0.125,
+  drive: Drive = :coasting,
+}
+
+pub fn Spindle.new(speed: F64) -> Spindle { Spindle { pace: pace_for(speed) } }
+
+pub fn Spindle.speed(self) -> F64 { speed_at(@pace) }
+
+// A tap comes between two frames, so it can't use the position that was last drawn.
+pub fn Spindle.position_at(self, time: F64) -> Int {
+  @position + cuts.to_ticks(@speed() * (time - @time) / 1000.0)
+}
+
+pub fn Spindle.advance(edit self, now: F64) {
+  seconds = (now - @time) / 1000.0
+  if seconds <= 0.0 { return }
+  @position = @position_at(now)
+  @time = now
+  if @drive is not :by_hand(_, _) {
+    @crank_angle = (@crank_angle + @pace * seconds).floor_mod(1.0)
+  }
+
+  match @drive {
+    :coasting => {}
+    :sweeping(to_pace) => {
+      @pace = to_pace.clamp(@pace - sweep_rate * seconds, @pace + sweep_rate * seconds)
+    }
+    :by_hand(wound, hand_pace) => {
+      smoothed = ease(hand_pace, wound / seconds, seconds / hand_seconds)
+      @pace = ease(@pace, smoothed, seconds / flywheel_seconds).clamp(0.0, top_pace)
+      @drive = :by_hand(0.0, smoothed)
+    }
+  }
+}
+
+fn ease(from: F64, to: F64, time_constants: F64) -> F64 {
+  to + (from - to) * (-time_constants).exp()
+}
+
+pub fn Spindle.set_pace(edit self, pace: F64) {
+  // Steps that should add up to nothing can leave a rounding error, which would never stop.
+  @pace = pace.round_to(9).clamp(0.0, top_pace)
+  @drive = :coasting
+}
+
+pub fn Spindle.sweep_to(edit self, speed: F64) {
+  @drive = :sweeping(pace_for(speed).clamp(0.0, top_pace))
+}
+
+pub fn Spindle.grab_crank(edit self, angle: F64) {
+  @crank_angle = angle
+  @drive = :by_hand(0.0, @pace)
+}
+
+// The hand is taken to have gone the short way round. Going backward acts as a brake.
+pub fn Spindle.move_crank(edit self, angle: F64) {
+  :by_hand(wound, hand_pace) = @drive else return
+  @drive = :by_hand(wound + (angle - @crank_angle + 0.5).floor_mod(1.0) - 0.5, hand_pace)
+  @crank_angle = angle
+}
+
+// The flywheel keeps its speed, which frees both hands for the forks.
+pub fn Spindle.release_crank(edit self) {
+  if @drive is :by_hand(_, _) {
+    @set_pace(if @pace < least_pace { 0.0 } else { @pace })
+  }
+}
