@@ -1,0 +1,14 @@
+// Keeps the spindle turning.
+import ../rules/spindle { Spindle }
+
+pub var shaft = Spindle(0.5)
+
+// In turns a second.
+pub live speed = @shaft.speed()
+
+task turn {
+  loop {
+    now = await Window.next_frame()
+    @shaft.advance(now)
+  }
+}

@@ -1,0 +1,18 @@
+// What's on the plates.
+import ../rules/cuts { Slices }
+import ../rules/pancakes { Topping }
+
+pub var batch = pancakes.batch_of([3, 4])
+
+pub fn add() { pancakes.add_one(edit @batch) }
+
+pub fn remove(topping: Topping) {
+  if @batch.size > 1 { @batch.retain(it => it.topping != topping) }
+}
+
+pub fn recut(topping: Topping, more_slices: Int) {
+  for edit pancake in @batch {
+    if pancake.topping != topping { continue }
+    pancake.slices = Slices.of(pancake.slices + more_slices) else return
+  }
+}

@@ -1,0 +1,75 @@
+.counter {
+  --counter: #17504d;
+  --counter-muted: #b4d6cf;
+  --ring: var(--butter);
+  container-type: inline-size;
+  overflow: hidden;
+  border-radius: 1.25rem;
+  background:
+    radial-gradient(ellipse at 50% 25%, rgb(255 255 255 / 0.1), transparent 70%),
+    repeating-linear-gradient(0deg, rgb(255 255 255 / 0.025) 0 28px, transparent 28px 56px),
+    repeating-linear-gradient(90deg, rgb(255 255 255 / 0.025) 0 28px, transparent 28px 56px),
+    var(--counter);
+  color: #fff8e8;
+  box-shadow: 0 10px 24px -12px rgb(40 25 0 / 0.6);
+  user-select: none;
+  -webkit-user-select: none;
+}
+
+.counter :global(button:where(:not(.plain))) {
+  min-height: 2rem;
+  height: 2rem;
+  border: 1px solid rgb(255 255 255 / 0.28);
+  border-radius: 1rem;
+  background: rgb(255 255 255 / 0.08);
+  color: inherit;
+  box-shadow: none;
+  touch-action: manipulation;
+}
+
+.counter :global(button:where(:not(.plain):enabled:hover)) { background: rgb(255 255 255 / 0.2); }
+
+.stations {
+  --dish-height: min(17rem, 24cqw);
+  display: flex;
+  margin: 0;
+  padding: 0 0 0.9rem;
+  list-style: none;
+  outline: none;
+}
+
+.stations:has(> :global(:nth-child(6))) { --dish-height: 20cqw; }
+.stations > :global(li) { flex: 1 1 0; min-width: 0; margin: 0; }
+
+/* Each dish draws its own length of the spindle, level with the middle of a plate. */
+.counter :global(.dish) {
+  display: flex;
+  justify-content: center;
+  width: 100%;
+  height: var(--dish-height);
+  padding: 0;
+  border-radius: 0;
+  background:
+    linear-gradient(#8a6420, #f9e3a0 22%, #d3a544 42%, #6f4c12 70%, rgb(0 20 20 / 0.3) 72%, transparent)
+    0 61% / 100% 20px no-repeat;
+}
+
+.counter :global(.dish > svg) { width: 100%; height: 100%; overflow: visible; }
+
+.stations > .vacancy { flex-grow: 0.6; }
+
+.counter .vacancy button {
+  --size: min(6.5rem, 10cqw);
+  flex-direction: column;
+  gap: 0.1rem;
+  width: var(--size);
+  height: var(--size);
+  margin-top: calc(var(--dish-height) * 0.593 - var(--size) / 2);
+  border: 2px dashed var(--counter-muted);
+  border-radius: 50%;
+  background: #215c58;
+  line-height: 1.15;
+  white-space: normal;
+}
+
+.counter .vacancy button:hover { background: #2f706b; }

@@ -1,0 +1,20 @@
+// The counter, where the pancakes stand along the spindle.
+import icons { Icon }
+import ../rules/pancakes
+import ../state/plates
+import ./station { Station }
+
+pub view Counter() {
+  <section class="counter" aria-label="The spindle">
+    <ul class="stations" tabindex="-1">
+      for cake in plates.batch { <Station cake={cake}/> }
+      if plates.batch.size < pancakes.most_pancakes {
+        <li class="vacancy">
+          <div class="dish">
+            <button on.click={plates.add()}><Icon name={icons.plus}/>"Add a pancake"</button>
+          </div>
+        </li>
+      }
+    </ul>
+  </section>
+}

@@ -1,0 +1,26 @@
+.station {
+  position: relative;
+  display: grid;
+  grid-template-columns: minmax(0, 1fr);
+  justify-items: center;
+  align-content: start;
+  gap: 0.4rem;
+}
+
+.dish svg { color: var(--topping); }
+
+.knife { display: flex; align-items: center; gap: 0.2rem; }
+.knife button { width: 2rem; padding: 0; }
+.knife output { min-width: 4.9rem; text-align: center; white-space: nowrap; font-size: 0.85rem; }
+.knife b { font: 700 1.5rem/1 var(--font-heading); }
+
+.station .eat {
+  position: absolute;
+  top: 1.1rem;
+  left: calc(50% + min(30%, 4.5rem));
+  width: 2rem;
+  padding: 0;
+  border-color: transparent;
+  background: none;
+  color: var(--counter-muted);
+}
