@@ -1,8 +1,10 @@
+import widgets/tooltips
+import ./state/keys
 import ./views/counter { Counter }
 import ./views/pancake { Paints }
 
 view Page() {
-  <main class="light">
+  <main class="light" on.keydown={keys.key_down(event)} on.keyup={keys.key_up(event)}>
     <Paints/>
     <header>
       <hgroup>
@@ -11,5 +13,6 @@ view Page() {
       </hgroup>
     </header>
     <Counter/>
+    <tooltips.Tooltips/>
   </main>
 }

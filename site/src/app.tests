@@ -1,8 +1,7 @@
-import test_tabs { BrowserTab, css, open_tab, wait }
+import test_tabs { css, open_tab, wait }
+import ./helpers { slice_counts }
 
 with test_tabs
-
-fn slice_counts(tab: BrowserTab) -> List<Text> { tab.texts(css(".knife b")) }
 
 test "a pancake is drawn with the equal slices that it's cut into" {
   tab = open_tab("/")

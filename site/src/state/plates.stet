@@ -1,13 +1,16 @@
 // What's on the plates.
 import ../rules/cuts { Slices }
 import ../rules/pancakes { Topping }
+import ./forks
 
 pub var batch = pancakes.batch_of([3, 4])
 
 pub fn add() { pancakes.add_one(edit @batch) }
 
 pub fn remove(topping: Topping) {
-  if @batch.size > 1 { @batch.retain(it => it.topping != topping) }
+  if @batch.size == 1 { return }
+  @batch.retain(it => it.topping != topping)
+  forks.put_away(topping)
 }
 
 pub fn recut(topping: Topping, more_slices: Int) {

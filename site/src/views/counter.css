@@ -29,6 +29,12 @@
 
 .counter :global(button:where(:not(.plain):enabled:hover)) { background: rgb(255 255 255 / 0.2); }
 
+.counter :global(button[aria-pressed="true"]:not(.plain)) {
+  border-color: var(--butter);
+  background: var(--butter);
+  color: var(--syrup);
+}
+
 .stations {
   --dish-height: min(17rem, 24cqw);
   display: flex;

@@ -7,7 +7,8 @@
   gap: 0.4rem;
 }
 
-.dish svg { color: var(--topping); }
+.switches { display: flex; gap: 0.3rem; }
+.switches button { gap: 0.25rem; padding: 0 0.6rem; }
 
 .knife { display: flex; align-items: center; gap: 0.2rem; }
 .knife button { width: 2rem; padding: 0; }

@@ -2,25 +2,25 @@
 import icons { Icon }
 import ../rules/cuts
 import ../rules/pancakes { Pancake }
-import ../state/motion
+import ../state/forks
 import ../state/plates
-import ./pancake { Batter, Plate, Slicing }
-
-// The plates turn anticlockwise, so their cuts reach the fork in the order of a clock's hours.
-live rotation = -360.0 * cuts.to_turns(motion.shaft.position.floor_mod(cuts.ticks_per_turn))
+import ./dish { Dish }
 
 pub view Station(cake: Pancake) {
   <li class="station" id="station-{cake.topping.name}" style.--topping={cake.topping.color}>
-    <div class="dish">
-      <svg viewBox="-125 -185 250 312" aria-hidden="true">
-        <Plate/>
-        <g class="turning" transform="rotate({@rotation.to_fixed(1)})">
-          <Batter topping={cake.topping}/>
-          <Slicing pancake={cake}/>
-        </g>
-      </svg>
-    </div>
+    <Dish cake={cake}/>
     <Knife cake={cake}/>
+    <div class="switches">
+      <button
+        aria-label="Pin {cake.topping.label}"
+        aria-pressed={forks.is_pinned(cake.topping)}
+        data-tip="Keep this fork down"
+        data-tip-keys="Shift+{cake.topping.letter}"
+        on.click={forks.toggle_pin(cake.topping)}
+      >
+        <Icon name={icons.pin}/>"Pin"
+      </button>
+    </div>
     if plates.batch.size > 1 {
       <button
         class="eat"

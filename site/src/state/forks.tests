@@ -1,0 +1,66 @@
+import test_tabs { css, open_tab }
+import ../helpers { forks_down }
+
+with test_tabs
+
+test "a fork is down for as long as its key is" {
+  tab = open_tab("/")
+  tab.key_down("a")
+  tab.key_down("s")
+  tab.key_repeat("s")
+  expect forks_down(tab) == "AS"
+  tab.key_up("s")
+  expect forks_down(tab) == "A"
+  tab.key_down("shift")
+  tab.key_up("a")
+  expect forks_down(tab) == ""
+}
+
+test "a fork that a key and the pointer both hold stays down until both let go" {
+  tab = open_tab("/")
+  tab.hover("Blueberry fork")
+  tab.pointer_down()
+  tab.press("a")
+  expect forks_down(tab) == "A"
+  tab.point_at(css("h1"), 5.0, 5.0)
+  tab.pointer_up()
+  expect forks_down(tab) == ""
+}
+
+test "each finger holds a fork, and an interrupted touch lifts them" {
+  tab = open_tab("/")
+  tab.finger_down("Blueberry fork", 100.0, 150.0)
+  tab.finger_down("Strawberry fork", 100.0, 150.0, finger: 2)
+  expect forks_down(tab) == "AS"
+  tab.finger_up()
+  expect forks_down(tab) == "S"
+  tab.cancel_touch()
+  expect forks_down(tab) == ""
+}
+
+test "leaving the tab lifts a held fork, but not a pinned one" {
+  tab = open_tab("/")
+  tab.click("Pin Strawberry")
+  tab.key_down("a")
+  tab.hide()
+  tab.show()
+  expect forks_down(tab) == "S"
+  tab.press("shift+s")
+  expect forks_down(tab) == ""
+}
+
+test "the browser's own shortcuts move no fork" {
+  tab = open_tab("/")
+  tab.key_down("ctrl")
+  tab.key_down("s")
+  expect forks_down(tab) == ""
+}
+
+test "a new pancake doesn't inherit the fork of one that was removed" {
+  tab = open_tab("/")
+  tab.press("shift+a")
+  tab.key_down("a")
+  tab.click("Remove Blueberry")
+  tab.click("Add a pancake")
+  expect forks_down(tab) == ""
+}
