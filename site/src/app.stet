@@ -1,17 +1,26 @@
 import widgets/tooltips
 import ./state/keys
+import ./state/speaker { Speaker, WebAudio }
 import ./views/counter { Counter }
+import ./views/masthead { Masthead }
 import ./views/pancake { Paints }
 
+with Speaker = WebAudio {}
+
 view Page() {
-  <main class="light" on.keydown={keys.key_down(event)} on.keyup={keys.key_up(event)}>
+  // A browser allows sound as a mouse goes down, but only as a finger lifts.
+  <main
+    class="light"
+    on.pointerdown={Speaker.wake()}
+    on.pointerup={Speaker.wake()}
+    on.keydown={
+      Speaker.wake()
+      keys.key_down(event)
+    }
+    on.keyup={keys.key_up(event)}
+  >
     <Paints/>
-    <header>
-      <hgroup>
-        <h1>"Pancake Polyrhythms"</h1>
-        <p>"A chord is a rhythm in a hurry."</p>
-      </hgroup>
-    </header>
+    <Masthead/>
     <Counter/>
     <tooltips.Tooltips/>
   </main>

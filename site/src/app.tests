@@ -1,7 +1,7 @@
 import test_tabs { css, open_tab, wait }
-import ./helpers { slice_counts }
+import ./helpers { FakeSpeaker, slice_counts }
 
-with test_tabs
+with test_tabs, Speaker = FakeSpeaker {}
 
 test "a pancake is drawn with the equal slices that it's cut into" {
   tab = open_tab("/")

@@ -18,6 +18,8 @@ const flywheel_seconds = 0.8
 // A flywheel that's let go below this pace comes to rest.
 const least_pace = 0.03
 
+const small_gap_seconds = 0.1
+
 pub fn speed_at(pace: F64) -> F64 { (gearing * pace).sinh() / gearing }
 
 pub fn pace_for(speed: F64) -> F64 { (gearing * speed).asinh() / gearing }
@@ -96,4 +98,15 @@ pub fn Spindle.release_crank(edit self) {
   if @drive is :by_hand(_, _) {
     @set_pace(if @pace < least_pace { 0.0 } else { @pace })
   }
+}
+
+// The position that's heard at this time.
+pub data Reading { position: Int, time: F64 }
+
+// The sound has a clock of its own, and taps have to be judged by what's heard. Each reading is a
+// few milliseconds out, so a small gap is closed a little at a time.
+pub fn Spindle.align(edit self, reading: Reading) {
+  gap = reading.position - @position_at(reading.time)
+  is_small = cuts.to_turns(gap).abs() < @speed() * small_gap_seconds
+  @position += if is_small { gap / 10 } else { gap }
 }

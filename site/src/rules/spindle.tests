@@ -53,3 +53,11 @@ test "no hand can turn the spindle backward, or past its top speed" (moves: List
     expect spindle.position >= before and 0.0 <= spindle.pace <= top_pace
   }
 }
+
+test "the picture eases toward a sound that's close, and jumps to one that's far off" {
+  var spindle = Spindle(1.0)
+  spindle.align(Reading { position: cuts.to_ticks(0.05), time: 30.0 })
+  expect cuts.to_turns(spindle.position).is_near(0.002, 1e-6)
+  spindle.align(Reading { position: cuts.to_ticks(7.0), time: 30.0 })
+  expect cuts.to_turns(spindle.position).is_near(6.97, 1e-6)
+}

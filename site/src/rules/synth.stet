@@ -34,6 +34,13 @@ pub fn Synth.new(sample_rate: F64, position: Int, speed: F64) -> Synth {
   Synth { position, speed, wanted_speed: speed, sample_rate, voices }
 }
 
+// Joins a spindle that has been turning in silence, without sounding what happened meanwhile.
+pub fn Synth.jump_to(edit self, position: Int, orders: Orders) {
+  @position = position
+  @speed = orders.speed
+  for i, edit voice in @voices { voice.part = orders.parts.get(i) else Part {} }
+}
+
 pub fn Synth.obey(edit self, orders: Orders) {
   @wanted_speed = orders.speed
   @is_muted = orders.is_muted

@@ -99,3 +99,10 @@ test "five forks are loud enough at any speed, and never clip" {
   samples = play(held(List.filled(5, slices), each(0.2, 8.0, 131.0)), 200)
   expect samples.any(sample => sample.abs() > 0.1) and samples.all(sample => sample.abs() < 0.95)
 }
+
+test "a synth that joins late plays the next cut, and no tap from before" {
+  var synth = Synth(rate, 0, 0.0)
+  orders = Orders { speed: 0.5, parts: [Part { slices: 4, is_held: true, taps: 3 }] }
+  synth.jump_to(cuts.to_ticks(9.1), orders)
+  expect onsets(listen(edit synth, orders, 500)) == [300]
+}

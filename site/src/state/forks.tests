@@ -1,7 +1,8 @@
 import test_tabs { css, open_tab }
-import ../helpers { forks_down }
+import ../helpers { FakeSpeaker, forks_down }
+import ./speaker { Speaker }
 
-with test_tabs
+with test_tabs, Speaker = FakeSpeaker {}
 
 test "a fork is down for as long as its key is" {
   tab = open_tab("/")

@@ -12,3 +12,5 @@ task turn {
     @shaft.advance(now)
   }
 }
+
+pub fn align(reading: spindle.Reading) { @shaft.align(reading) }

@@ -1,9 +1,11 @@
 // What's on the plates.
 import ../rules/cuts { Slices }
-import ../rules/pancakes { Topping }
+import ../rules/pancakes { Pancake, Topping }
 import ./forks
 
 pub var batch = pancakes.batch_of([3, 4])
+
+pub fn find(topping: Topping) -> Pancake? { @batch.first_where(it => it.topping == topping) }
 
 pub fn add() { pancakes.add_one(edit @batch) }
 

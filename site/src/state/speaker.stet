@@ -1,0 +1,96 @@
+// The device that plays the synth. It's a port so that tests can hear what the page asks for.
+import browser
+import sound
+import ../rules/spindle { Reading }
+import ../rules/synth { Orders, Synth }
+
+pub port Speaker {
+  // A browser allows sound only during a click or a key press, so each of those calls this.
+  wake()
+
+  // Gives the spindle's position in the sound, if that has been read since the last call.
+  // `position` is where to start if the sound is just beginning.
+  play(orders: Orders, position: Int) -> Reading?
+  is_broken() -> Bool
+}
+
+pub data WebAudio {}
+
+pub WebAudio is Speaker {
+  fn wake(self) { resume() }
+
+  fn play(self, orders: Orders, position: Int) -> Reading? { exchange(orders, position) }
+
+  fn is_broken(self) -> Bool { has_failed() }
+}
+
+var context: AudioContext? = none
+var is_unavailable = false
+var outbox: (Orders, Int)? = none
+var inbox: Reading? = none
+
+fn has_failed() -> Bool { @is_unavailable }
+
+fn exchange(orders: Orders, position: Int) -> Reading? {
+  @outbox = (orders, position)
+  @inbox.take()
+}
+
+action resume() {
+  restart if running
+
+  if not window.supports("AudioContext") { @is_unavailable = true }
+  if @is_unavailable { return }
+  audio = @context else AudioContext()
+  if @context is none { @context = audio }
+
+  // If the browser refuses, the next click or key tries again.
+  if audio.state != :running {
+    await audio.resume() catch _ {}
+  }
+}
+
+task run_synth {
+  run while @context is not none
+
+  audio = @context else return
+  rate = audio.sample_rate
+  var (node, kept) = await sound.keep(
+    audio,
+    () => Synth(rate, 0, 0.0),
+    Synth.fill,
+    channels: 2,
+  ) else {
+    @is_unavailable = true
+    return
+  }
+
+  node.connect(audio.destination)
+  var was_running = false
+  loop {
+    await until @outbox is not none
+    (orders, position) = @outbox.take() else continue
+
+    // The synth stands still while the browser holds the sound back, so it has to catch up.
+    if not was_running { await kept.run((edit it) => it.jump_to(position, orders)) }
+    was_running = audio.state == :running
+    asked_at = audio.current_time
+    reached = await kept.run((edit it) => {
+      it.obey(orders)
+      it.position
+    })
+
+    if was_running { @inbox = reading(audio, reached, asked_at) }
+  }
+}
+
+// The synth runs ahead of the ear, so this works out when its position will be heard. It gives
+// none if the answer took so long that there's no telling when it was true.
+fn reading(audio: AudioContext, position: Int, asked_at: F64) -> Reading? {
+  answered_at = audio.current_time
+  if answered_at - asked_at > 0.03 { return none }
+  stamp = audio.get_output_timestamp()
+  (playing, played_at) = (try stamp.context_time, try stamp.performance_time)
+  if played_at == 0.0 { return none }
+  Reading { position, time: played_at + ((asked_at + answered_at) / 2.0 - playing) * 1000.0 }
+}

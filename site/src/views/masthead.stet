@@ -1,0 +1,21 @@
+// The title, and the buttons that apply to the whole page.
+import icons { Icon }
+import ../state/playback
+
+pub view Masthead() {
+  <header>
+    <hgroup>
+      <h1>"Pancake Polyrhythms"</h1>
+      <p>"A chord is a rhythm in a hurry."</p>
+    </hgroup>
+    <button class="ghost" on.click={playback.toggle_mute()}>
+      <Icon name={if playback.is_muted { icons.volume_x } else { icons.volume_2 }}/>
+      if playback.is_muted { "Unmute" } else { "Mute" }
+    </button>
+  </header>
+  if playback.is_broken {
+    <p class="alert warning" role="alert">
+      "This browser can’t make the sound. It needs Web Audio, on a page that’s served over https."
+    </p>
+  }
+}
