@@ -29,3 +29,5 @@ main > header { display: flex; flex-wrap: wrap; align-items: center; gap: 0.3rem
 main > header hgroup { display: flex; flex-flow: row wrap; align-items: baseline; gap: 0 1rem; margin-right: auto; }
 main > header p { color: var(--syrup-muted); font: italic 1rem var(--font-heading); }
 h1 { font-size: clamp(1.5rem, 4vw, 1.9rem); font-weight: 700; letter-spacing: -0.02em; }
+
+@keyframes whirl { to { rotate: -1turn; } }

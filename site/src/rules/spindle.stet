@@ -3,7 +3,7 @@
 // A pace is the crank's turns a second, and a speed is the spindle's. Times are in milliseconds.
 import ./cuts
 
-pub const top_pace = 2.5
+pub const top_pace = 2.55
 
 // No hand can crank 65 times a second, so the gears multiply a fast pace far more than a slow one.
 const gearing = 2.6

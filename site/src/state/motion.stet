@@ -1,10 +1,21 @@
 // Keeps the spindle turning.
+import ../rules/cuts
 import ../rules/spindle { Spindle }
 
 pub var shaft = Spindle(0.5)
 
+// The pointer that has hold of the crank.
+var hand: Int? = none
+
 // In turns a second.
 pub live speed = @shaft.speed()
+
+// How far the spindle is into its current turn, from 0 to 1.
+pub live phase = cuts.to_turns(@shaft.position.floor_mod(cuts.ticks_per_turn))
+
+// A screen can't follow a fast spindle, and would only flicker. So as this goes from 0 to 1, the
+// moving parts fade into a steady blur.
+pub live blur = ((@speed - 1.5) / 3.0).clamp(0.0, 1.0)
 
 task turn {
   loop {
@@ -14,3 +25,25 @@ task turn {
 }
 
 pub fn align(reading: spindle.Reading) { @shaft.align(reading) }
+
+// In clicks a second.
+pub fn rate(slices: Int) -> F64 { @speed * F64(slices) }
+
+pub fn set_pace(pace: F64) { @shaft.set_pace(pace) }
+
+pub fn sweep_to(wanted_speed: F64) { @shaft.sweep_to(wanted_speed) }
+
+pub fn grab_crank(pointer: Int, angle: F64) {
+  @hand = pointer
+  @shaft.grab_crank(angle)
+}
+
+pub fn move_crank(pointer: Int, angle: F64) {
+  if @hand == pointer { @shaft.move_crank(angle) }
+}
+
+pub fn release_crank(pointer: Int) {
+  if @hand != pointer { return }
+  @hand = none
+  @shaft.release_crank()
+}

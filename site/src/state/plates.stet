@@ -4,6 +4,7 @@ import ../rules/pancakes { Pancake, Topping }
 import ./forks
 
 pub var batch = pancakes.batch_of([3, 4])
+pub live counts: List<Slices> = @batch.map(it => it.slices)
 
 pub fn find(topping: Topping) -> Pancake? { @batch.first_where(it => it.topping == topping) }
 

@@ -36,7 +36,7 @@
 }
 
 .stations {
-  --dish-height: min(17rem, 24cqw);
+  --dish-height: min(16.5rem, 24cqw);
   display: flex;
   margin: 0;
   padding: 0 0 0.9rem;
@@ -57,7 +57,7 @@
   border-radius: 0;
   background:
     linear-gradient(#8a6420, #f9e3a0 22%, #d3a544 42%, #6f4c12 70%, rgb(0 20 20 / 0.3) 72%, transparent)
-    0 61% / 100% 20px no-repeat;
+    0 61% / var(--spindle-length, 100%) 20px no-repeat;
 }
 
 .counter :global(.dish > svg) { width: 100%; height: 100%; overflow: visible; }

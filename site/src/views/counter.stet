@@ -2,7 +2,9 @@
 import icons { Icon }
 import ../rules/pancakes
 import ../state/plates
+import ./crank { Crank }
 import ./station { Station }
+import ./throttle { Throttle }
 
 pub view Counter() {
   <section class="counter" aria-label="The spindle">
@@ -15,6 +17,8 @@ pub view Counter() {
           </div>
         </li>
       }
+      <li><Crank/></li>
     </ul>
+    <Throttle/>
   </section>
 }

@@ -1,17 +1,18 @@
 // A plate with its pancake and its fork. The whole picture is a button that holds the fork down.
-import ../rules/cuts
+import math { tau }
 import ../rules/pancakes { Pancake }
 import ../state/forks
 import ../state/keys
 import ../state/motion
 import ./fork { Fork }
-import ./pancake { Batter, Plate, Slicing }
+import ./pancake { Batter, Blurred, Plate, Slicing }
 
 // The plates turn anticlockwise, so their cuts reach the fork in the order of a clock's hours.
-live rotation = -360.0 * cuts.to_turns(motion.shaft.position.floor_mod(cuts.ticks_per_turn))
+live rotation = -360.0 * motion.phase
 
 pub view Dish(cake: Pancake) {
   live is_down = forks.is_down(cake.topping)
+  live wave_outline = wave(cake.slices)
 
   // The empty on.pointermove captures the pointer, so letting go is heard wherever it happens.
   <button
@@ -29,11 +30,30 @@ pub view Dish(cake: Pancake) {
   >
     <svg viewBox="-125 -185 250 312" aria-hidden="true">
       <Plate/>
-      <g class="turning" transform="rotate({@rotation.to_fixed(1)})">
-        <Batter topping={cake.topping}/>
-        <Slicing pancake={cake}/>
-      </g>
+      if motion.blur < 1.0 {
+        <g class="turning" transform="rotate({@rotation.to_fixed(1)})">
+          <Batter topping={cake.topping}/>
+          <Slicing pancake={cake}/>
+        </g>
+      }
+      if motion.blur > 0.0 {
+        <g opacity={motion.blur}>
+          <Blurred/>
+          if @is_down { <path class="wave" d={@wave_outline}/> }
+        </g>
+      }
       <Fork cake={cake} is_down={@is_down}/>
     </svg>
   </button>
+}
+
+// A singing pancake is ringed by one turn of its note, which has a crest for each cut.
+fn wave(slices: Int) -> Text {
+  points = List.filled_by(240, i => {
+    angle = tau * F64(i) / 240.0
+    reach = 98.0 + 8.0 * (angle * F64(slices)).cos()
+    "{(reach * angle.sin()).to_fixed(1)} {(-reach * angle.cos()).to_fixed(1)}"
+  })
+
+  "M {points.join(" L ")} Z"
 }

@@ -1,13 +1,16 @@
 // The fork above a plate, which flicks each time that a cut passes under it.
 import ../rules/cuts
 import ../rules/pancakes { Pancake }
+import ../rules/tempo
 import ../state/motion
 
 const flick_seconds = 0.09
 
-// This is 1 as a cut passes, and fades toward 0.
+// This is 1 as a cut passes, and fades toward 0. Beyond a beat it holds steady, so as not to
+// strobe.
 fn flick(slices: cuts.Slices) -> F64 {
   if motion.speed == 0.0 { return 0.0 }
+  if motion.rate(slices) > tempo.fastest_beat { return 0.7 }
   turns_since_cut = cuts.to_turns(motion.shaft.position.floor_mod(cuts.slice_width(slices)))
   (-turns_since_cut / motion.speed / flick_seconds).exp()
 }

@@ -18,3 +18,10 @@
 .fruit-shadow { fill: #6b3608; opacity: 0.16; }
 .pips { stroke-width: 1.3; stroke-linecap: round; }
 .seeds { fill: none; stroke-width: 1.8; stroke-dasharray: 1 2; }
+
+.smear { fill: none; stroke: currentColor; opacity: 0.24; }
+.streak { fill: none; stroke: #fff3cf; stroke-width: 1.5; stroke-dasharray: 22 18 8 52; stroke-linecap: round; opacity: 0.55; }
+
+@media (prefers-reduced-motion: no-preference) {
+  .streak { animation: whirl 1s linear infinite; }
+}

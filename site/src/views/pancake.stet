@@ -81,6 +81,17 @@ pub view Slicing(pancake: Pancake) {
   <rect class="butter" x="-12" y="-12" width="24" height="24" rx="5" transform="rotate(20)"/>
 }
 
+// At speed, the fruit and the butter smear into rings.
+pub view Blurred() {
+  <circle class="batter" fill="url(#batter)" r={radius + 1.0}/>
+  for width in [8, 16, 24] { <circle class="smear" r="55" stroke-width={width}/> }
+  <circle class="melt" r="22"/>
+  <circle class="butter" r="14"/>
+  for ring in [30, 39, 52, 61, 74] {
+    <circle class="streak" r={ring} pathLength="100" style.animation-duration="{500 + 9 * ring}ms"/>
+  }
+}
+
 view Fruit(topping: Topping) {
   <circle class="fruit-shadow" r="12"/>
   match topping {

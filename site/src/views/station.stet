@@ -2,7 +2,9 @@
 import icons { Icon }
 import ../rules/cuts
 import ../rules/pancakes { Pancake }
+import ../rules/tempo
 import ../state/forks
+import ../state/motion
 import ../state/plates
 import ./dish { Dish }
 
@@ -10,6 +12,7 @@ pub view Station(cake: Pancake) {
   <li class="station" id="station-{cake.topping.name}" style.--topping={cake.topping.color}>
     <Dish cake={cake}/>
     <Knife cake={cake}/>
+    <p class="rate">{tempo.describe(motion.rate(cake.slices))}</p>
     <div class="switches">
       <button
         aria-label="Pin {cake.topping.label}"

@@ -1,0 +1,31 @@
+// How a rate of clicks sounds, and which speeds suit a set of pancakes.
+import ./cuts { Slices }
+import ./harmony
+
+// These are in clicks a second. The first is about as fast as a finger can tap, and the second is
+// the lowest note of a piano.
+pub const fastest_beat = 8.0
+pub const lowest_pitch = 27.5
+const middle_c = 261.63
+
+pub type Zone = still | beat | purr | pitch
+
+pub fn zone(rate: F64) -> Zone {
+  if rate <= 0.0 { return :still }
+  if rate <= fastest_beat { :beat } else if rate < lowest_pitch { :purr } else { :pitch }
+}
+
+pub fn describe(rate: F64) -> Text {
+  match zone(rate) {
+    :still => "at rest"
+    :beat => "{(rate * 60.0).to_fixed(0)} bpm"
+    :purr => "{rate.to_fixed(0)} a second"
+    :pitch => "{harmony.nearest_note(rate)} · {rate.to_fixed(0)} Hz"
+  }
+}
+
+// The busiest pancake plays 120 beats a minute, unless a turn would then take under two seconds.
+pub fn beat_speed(counts: [Slices]) -> F64 { min(0.5, 2.0 / F64(counts.max() else 1)) }
+
+// The lowest pancake sings middle C, or the C below if it has just one slice.
+pub fn chord_speed(counts: [Slices]) -> F64 { middle_c / F64(max(2, counts.min() else 1)) }

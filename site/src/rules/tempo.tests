@@ -1,0 +1,12 @@
+import ./spindle
+
+test "a rate reads as a tempo, a count or a note" {
+  expect [0.0, 1.5, 8.0, 20.0, 440.0].map(describe)
+    == ["at rest", "90 bpm", "480 bpm", "20 a second", "A4 · 440 Hz"]
+}
+
+test "any pancake can be slowed to a beat and spun up to a C" (slices: Slices) {
+  expect zone(beat_speed([slices]) * F64(slices)) == :beat
+  expect describe(chord_speed([slices]) * F64(slices)) is "C3 · 131 Hz" | "C4 · 262 Hz"
+  expect spindle.pace_for(chord_speed([slices])) <= spindle.top_pace
+}

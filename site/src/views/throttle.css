@@ -1,0 +1,13 @@
+.throttle {
+  display: flex;
+  flex-wrap: wrap;
+  align-items: center;
+  justify-content: center;
+  gap: 0.5rem;
+  padding: 0.6rem 1rem;
+  background: rgb(0 20 20 / 0.35);
+}
+
+input { flex: 1; width: auto; margin: 0 0.5rem; accent-color: var(--butter); --primary: var(--butter); }
+
+.throttle .spin-up { border-color: var(--butter); color: var(--butter); font-weight: 700; }
