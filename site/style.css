@@ -30,4 +30,22 @@ main > header hgroup { display: flex; flex-flow: row wrap; align-items: baseline
 main > header p { color: var(--syrup-muted); font: italic 1rem var(--font-heading); }
 h1 { font-size: clamp(1.5rem, 4vw, 1.9rem); font-weight: 700; letter-spacing: -0.02em; }
 
+.panels { display: grid; grid-template-columns: repeat(auto-fit, minmax(min(100%, 27rem), 1fr)); gap: 0.8rem; }
+
+.panel {
+  display: grid;
+  grid-template-columns: minmax(0, 1fr);
+  align-content: start;
+  gap: 0.6rem;
+  padding: 0.8rem 1.1rem;
+  border: 1px solid var(--crust);
+  border-radius: 1.25rem;
+  background: var(--paper);
+}
+
+.panel hgroup { display: flex; flex-flow: row wrap; align-items: baseline; gap: 0 0.8rem; }
+.panel h2 { font-size: 1.25rem; font-weight: 700; }
+.panel h2::first-letter { text-transform: uppercase; }
+.panel hgroup p { color: var(--syrup-muted); }
+
 @keyframes whirl { to { rotate: -1turn; } }

@@ -4,6 +4,7 @@ import ./state/speaker { Speaker, WebAudio }
 import ./views/counter { Counter }
 import ./views/masthead { Masthead }
 import ./views/pancake { Paints }
+import ./views/timeline { Timeline }
 
 with Speaker = WebAudio {}
 
@@ -22,6 +23,7 @@ view Page() {
     <Paints/>
     <Masthead/>
     <Counter/>
+    <div class="panels"><Timeline/></div>
     <tooltips.Tooltips/>
   </main>
 }

@@ -1,0 +1,27 @@
+import test_tabs { css, open_tab, wait }
+import ../helpers { FakeSpeaker }
+import ../state/speaker { Speaker }
+
+with test_tabs, Speaker = FakeSpeaker {}
+
+test "the timeline counts three against four in twelve" {
+  tab = open_tab("/")
+  expect tab.texts(css("#rhythm hgroup > *"))
+    == ["3 against 4", "One turn, unrolled. Count it in 12."]
+  expect tab.texts(css(".count.clicks")) == ["1", "4", "5", "7", "9", "10"]
+  expect tab.count(css("#lane-blueberry circle")) == 3
+  expect tab.attribute(css("#lane-blueberry circle:last-of-type"), "cx") == "66.7%"
+  expect tab.attribute(css("#lane-strawberry circle:last-of-type"), "cx") == "75.0%"
+  expect tab.attribute(css(".syllable", text: "gold-"), "x") == "33.3%"
+}
+
+test "the chant and a held pancake's dots follow the spindle" {
+  tab = open_tab("/")
+  tab.key_down("s")
+  wait(800ms)
+  expect tab.texts(css(".spoken")) == ["gold-"]
+  expect tab.attribute(css(".struck"), "cx") == "25.0%"
+  wait(800ms)
+  expect tab.texts(css(".spoken")) == ["ter"]
+  expect tab.attribute(css(".struck"), "cx") == "75.0%"
+}
