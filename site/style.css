@@ -45,7 +45,6 @@ h1 { font-size: clamp(1.5rem, 4vw, 1.9rem); font-weight: 700; letter-spacing: -0
 
 .panel hgroup { display: flex; flex-flow: row wrap; align-items: baseline; gap: 0 0.8rem; }
 .panel h2 { font-size: 1.25rem; font-weight: 700; }
-.panel h2::first-letter { text-transform: uppercase; }
 .panel hgroup p { color: var(--syrup-muted); }
 
 @keyframes whirl { to { rotate: -1turn; } }

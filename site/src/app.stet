@@ -1,6 +1,7 @@
 import widgets/tooltips
 import ./state/keys
 import ./state/speaker { Speaker, WebAudio }
+import ./views/chord { Chord }
 import ./views/counter { Counter }
 import ./views/masthead { Masthead }
 import ./views/pancake { Paints }
@@ -23,7 +24,7 @@ view Page() {
     <Paints/>
     <Masthead/>
     <Counter/>
-    <div class="panels"><Timeline/></div>
+    <div class="panels"><Timeline/><Chord/></div>
     <tooltips.Tooltips/>
   </main>
 }

@@ -64,6 +64,14 @@ table simple_name(low: Int, high: Int) -> Str? {
   _  | _  => none
 }
 
+// A heading for what these pancakes make together.
+pub fn title(counts: [Slices]) -> Text {
+  (some(low), some(high)) = (counts.min(), counts.max()) else return "Silence"
+  if ratios.lowest_terms(counts).size != 2 { return chord_name(counts) else "A chord of your own" }
+  name = interval_name(Ratio(low, high))
+  name[..1].upper_ascii() + name[1..]
+}
+
 // Doubling a count raises its note by an octave, which leaves a chord the same chord. So a chord
 // is known by the odd parts of its counts, and 3:4:5 is as major as 4:5:6.
 pub fn chord_name(counts: [Slices]) -> Str? {

@@ -65,3 +65,9 @@ test "a pitch is named for the nearest key" {
   expect nearest_note(247.0) == "B3"
   expect nearest_note(27.5) == "A0"
 }
+
+test "two different counts are titled as an interval, and more as a chord" {
+  expect title([8, 6, 6]) == "Perfect fourth"
+  expect title([6, 8, 9]) == "Suspended chord"
+  expect title([7, 11, 13]) == "A chord of your own"
+}
