@@ -1,10 +1,12 @@
 import widgets/tooltips
 import ./state/keys
+import ./state/practice
 import ./state/speaker { Speaker, WebAudio }
 import ./views/chord { Chord }
 import ./views/counter { Counter }
 import ./views/masthead { Masthead }
 import ./views/pancake { Paints }
+import ./views/report { Report }
 import ./views/timeline { Timeline }
 
 with Speaker = WebAudio {}
@@ -24,7 +26,10 @@ view Page() {
     <Paints/>
     <Masthead/>
     <Counter/>
-    <div class="panels"><Timeline/><Chord/></div>
+    <div class="panels">
+      <Timeline/>
+      if practice.session is some(session) { <Report session={session}/> } else { <Chord/> }
+    </div>
     <tooltips.Tooltips/>
   </main>
 }

@@ -1,19 +1,42 @@
 // Commands that involve the plates, the forks and the spindle together.
+import ../rules/pancakes { Pancake }
 import ../rules/tempo
 import ./forks
 import ./motion
 import ./plates
+import ./practice
 
 pub fn sweep_to_beat() { sweep_to(tempo.beat_speed(plates.counts)) }
 
-pub fn sweep_to_chord() { sweep_to(tempo.chord_speed(plates.counts)) }
+pub fn sweep_to_chord() {
+  hand_back()
+  sweep_to(tempo.chord_speed(plates.counts))
+}
 
 // With every fork up there would be nothing to hear, so in that case this pins them all.
 fn sweep_to(speed: F64) {
-  if not plates.batch.any(it => forks.is_down(it.topping)) { pin_all(true) }
+  is_silent = practice.session is none and not plates.batch.any(it => forks.is_down(it.topping))
+  if is_silent { pin_all(true) }
   motion.sweep_to(speed)
 }
 
 pub fn pin_all(is_on: Bool) {
   for cake in plates.batch { forks.set_pinned(cake.topping, is_on) }
+}
+
+// The other parts play on, at a speed that can be tapped to.
+pub fn take_over(cake: Pancake) {
+  pin_all(true)
+  forks.put_away(cake.topping)
+  practice.begin(cake)
+
+  // Setting even the same speed ends a sweep.
+  motion.set_speed(
+    if practice.zone == :beat { motion.speed } else { tempo.beat_speed(plates.counts) }
+  )
+}
+
+pub fn hand_back() {
+  if practice.session is some(session) { forks.set_pinned(session.topping, true) }
+  practice.end()
 }

@@ -2,6 +2,7 @@
 import ../rules/pancakes { Topping }
 import ./forks
 import ./plates
+import ./practice
 
 pub fn key_down(event: KeyEvent) {
   if event.ctrl or event.alt or event.meta { return }
@@ -11,7 +12,9 @@ pub fn key_down(event: KeyEvent) {
 }
 
 pub fn hold(event: KeyEvent, topping: Topping) {
-  if not event.repeat { forks.press(:keyboard(event.code), topping) }
+  if not event.repeat {
+    practice.press(:keyboard(event.code), topping, event.time_stamp)
+  }
 }
 
 pub fn key_up(event: KeyEvent) {

@@ -4,7 +4,9 @@ import ../rules/pancakes { Pancake }
 import ../state/forks
 import ../state/keys
 import ../state/motion
+import ../state/practice
 import ./fork { Fork }
+import ./marks { Marks }
 import ./pancake { Batter, Blurred, Plate, Slicing }
 
 // The plates turn anticlockwise, so their cuts reach the fork in the order of a clock's hours.
@@ -20,7 +22,11 @@ pub view Dish(cake: Pancake) {
     aria-label="{cake.topping.label} fork"
     aria-keyshortcuts={cake.topping.letter}
     aria-pressed={@is_down}
-    on.pointerdown={if event.button == 0 { forks.press(:pointer(event.id), cake.topping) }}
+    on.pointerdown={
+      if event.button == 0 {
+        practice.press(:pointer(event.id), cake.topping, event.time_stamp)
+      }
+    }
     on.pointermove={}
     on.pointerup={forks.release(:pointer(event.id))}
     on.pointercancel={forks.release(:pointer(event.id))}
@@ -32,6 +38,7 @@ pub view Dish(cake: Pancake) {
       <Plate/>
       if motion.blur < 1.0 {
         <g class="turning" transform="rotate({@rotation.to_fixed(1)})">
+          if practice.is_mine(cake.topping) { <Marks slices={cake.slices} spacing={5.5}/> }
           <Batter topping={cake.topping}/>
           <Slicing pancake={cake}/>
         </g>

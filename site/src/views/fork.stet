@@ -3,6 +3,7 @@ import ../rules/cuts
 import ../rules/pancakes { Pancake }
 import ../rules/tempo
 import ../state/motion
+import ../state/practice
 
 const flick_seconds = 0.09
 
@@ -16,7 +17,8 @@ fn flick(slices: cuts.Slices) -> F64 {
 }
 
 pub view Fork(cake: Pancake, is_down: Bool) {
-  live strength = if is_down { flick(cake.slices) } else { 0.0 }
+  live is_jabbing = practice.is_jabbing(cake.topping)
+  live strength = if @is_jabbing { 0.8 } else if is_down { flick(cake.slices) } else { 0.0 }
 
   <line class="starting-line" y1="-112" y2="-84"/>
   <path
@@ -25,14 +27,14 @@ pub view Fork(cake: Pancake, is_down: Bool) {
     transform="translate(0 -66) scale({(1.5 - 0.5 * @strength).to_fixed(2)})"
     d="M -19 -6 l -10 -5 M -19 4 l -11 3 M -12 13 l -7 9 M 19 -6 l 10 -5 M 19 4 l 11 3 M 12 13 l 7 9"
   />
-  <g class="fork" class.down={is_down}>
+  <g class="fork" class.down={is_down or @is_jabbing}>
     <g transform="rotate({(6.0 * @strength).to_fixed(1)} 0 -158)">
       <g class="shadow"><Silhouette/></g>
       <g class="steel"><Silhouette/></g>
       <path class="shine" d="M -1.5 -140 V -116 Q -2 -108 -8 -100"/>
     </g>
   </g>
-  <g class="keycap" class.down={is_down}>
+  <g class="keycap" class.down={is_down or @is_jabbing}>
     <rect class="side" x="-18" y="-172" width="36" height="35" rx="8"/>
     <g class="top">
       <rect x="-18" y="-176" width="36" height="34" rx="8"/>

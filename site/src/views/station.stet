@@ -3,9 +3,11 @@ import icons { Icon }
 import ../rules/cuts
 import ../rules/pancakes { Pancake }
 import ../rules/tempo
+import ../state/band
 import ../state/forks
 import ../state/motion
 import ../state/plates
+import ../state/practice
 import ./dish { Dish }
 
 pub view Station(cake: Pancake) {
@@ -13,17 +15,7 @@ pub view Station(cake: Pancake) {
     <Dish cake={cake}/>
     <Knife cake={cake}/>
     <p class="rate">{tempo.describe(motion.rate(cake.slices))}</p>
-    <div class="switches">
-      <button
-        aria-label="Pin {cake.topping.label}"
-        aria-pressed={forks.is_pinned(cake.topping)}
-        data-tip="Keep this fork down"
-        data-tip-keys="Shift+{cake.topping.letter}"
-        on.click={forks.toggle_pin(cake.topping)}
-      >
-        <Icon name={icons.pin}/>"Pin"
-      </button>
-    </div>
+    <Switches cake={cake}/>
     if plates.batch.size > 1 {
       <button
         class="eat"
@@ -54,6 +46,30 @@ view Knife(cake: Pancake) {
       on.click={plates.recut(cake.topping, 1)}
     >
       <Icon name={icons.plus}/>
+    </button>
+  </div>
+}
+
+view Switches(cake: Pancake) {
+  live is_mine = practice.is_mine(cake.topping)
+
+  <div class="switches">
+    <button
+      aria-label="Pin {cake.topping.label}"
+      aria-pressed={forks.is_pinned(cake.topping)}
+      data-tip="Keep this fork down"
+      data-tip-keys="Shift+{cake.topping.letter}"
+      on.click={forks.toggle_pin(cake.topping)}
+    >
+      <Icon name={icons.pin}/>"Pin"
+    </button>
+    <button
+      aria-label="Tap {cake.topping.label}"
+      aria-pressed={@is_mine}
+      data-tip="Play this part yourself"
+      on.click={if @is_mine { band.hand_back() } else { band.take_over(cake) }}
+    >
+      <Icon name={icons.pointer}/>"Tap"
     </button>
   </div>
 }

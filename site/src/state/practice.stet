@@ -1,0 +1,47 @@
+// The part that the player has taken over, if any.
+import ../rules/pancakes { Pancake, Topping }
+import ../rules/score { Mark }
+import ../rules/taps { Attempt }
+import ../rules/tempo
+import ./forks
+import ./motion
+
+// How long the fork is drawn down for after a tap.
+const jab_ms = 90.0
+
+pub data Session { topping: Topping, attempt: Attempt, tapped_at: F64? = none }
+
+pub var session: Session? = none
+
+pub live marks: List<Mark> = if @session is some(now) { score.marks(now.attempt) } else { [] }
+pub live zone = tempo.zone(motion.rate(@session?.attempt.slices else 1))
+
+pub fn is_mine(topping: Topping) -> Bool { @session?.topping == topping }
+
+pub fn tap_count(topping: Topping) -> Int {
+  if @session is some(now) and now.topping == topping { now.attempt.taps.size } else { 0 }
+}
+
+pub fn is_jabbing(topping: Topping) -> Bool {
+  is_mine(topping) and @session?.tapped_at is some(time) and motion.shaft.time - time < jab_ms
+}
+
+pub fn begin(cake: Pancake) {
+  @session = Session { topping: cake.topping, attempt: Attempt(cake.slices) }
+}
+
+pub fn end() { @session = none }
+
+// Pressing the player's own fork is a tap, as long as its part is slow enough to be a beat.
+pub fn press(grip: forks.Grip, topping: Topping, time: F64) {
+  if is_mine(topping) and @zone == :beat { tap(time) } else { forks.press(grip, topping) }
+}
+
+pub fn tap(time: F64) {
+  if @zone != :beat { return }
+  (position, speed) = (motion.shaft.position_at(time), motion.speed)
+  if edit @session is some(now) {
+    now.attempt.tap(position, speed)
+    now.tapped_at = time
+  }
+}

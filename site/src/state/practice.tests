@@ -1,0 +1,128 @@
+// Strawberry has four slices, so a cut passes every 500 ms from when the page opens.
+import test_tabs { BrowserTab, css, open_tab, wait }
+import ../helpers { FakeSpeaker, last_orders, rates, sounding }
+import ../rules/cuts
+import ../rules/spindle { Reading }
+import ./speaker { Speaker }
+
+with test_tabs, Speaker = FakeSpeaker {}
+
+fn take_over_strawberry() -> BrowserTab {
+  tab = open_tab("/")
+  tab.click("Tap Strawberry")
+  tab
+}
+
+fn tap_after(tab: BrowserTab, gaps_ms: [Int]) {
+  for gap in gaps_ms {
+    wait(Duration.from_ms(gap))
+    tab.press("s")
+  }
+}
+
+fn headline(tab: BrowserTab) -> Text { tab.texts(css("#report h2")).join("") }
+
+fn mark_count(tab: BrowserTab) -> Int { tab.count(css("#report .mark")) }
+
+test "the other parts play on, and the player's sounds only when she taps" {
+  tab = take_over_strawberry()
+  tab.key_down("s")
+  tab.key_repeat("s")
+  expect sounding() == [3] and last_orders().parts.map(part => part.taps) == [0, 1, 0, 0, 0]
+  tab.key_up("s")
+  tab.click("Hand it back")
+  expect sounding() == [3, 4] and tab.count(css(".mark")) == 0
+}
+
+test "the plate shows each tap's error, and the figures add them up" {
+  tab = take_over_strawberry()
+  tap_after(tab, [510])
+  expect headline(tab) == "On time"
+  tap_after(tab, [390])
+  expect headline(tab) == "100 ms early"
+  tap_after(tab, [100])
+  expect headline(tab) == "That cut was already tapped"
+  tap_after(tab, [1190])
+  expect headline(tab) == "190 ms late"
+  expect tab.texts(css(".tally li")) == ["On time 1", "Early 1", "Late 1", "Extra 1", "Missed 1"]
+  expect tab.texts(css("#advice, #streak")) == [
+    "In the last 4 turns, you were 100 ms off on average. You tend to drag.",
+    "Streak: 0. Best: 1.",
+  ]
+
+  // The early tap was 0.45 of the way round, which is 162 degrees, and its cut is at the bottom.
+  for plate in ["#report", "#station-strawberry .turning"] {
+    expect tab.attribute(css("{plate} .early > .spot"), "transform") == "translate(32.4 99.9)"
+    expect tab.attribute(css("{plate} .early > .drip"), "d")
+      == "M 0.0 105.0 A 105 105 0 0 0 32.4 99.9"
+    expect tab.attribute(css("{plate} .missed > .spot"), "transform") == "translate(-105.0 0.0)"
+  }
+
+  expect tab.count(css("#station-blueberry .mark")) == 0
+}
+
+test "a player who's always a little early is told that she rushes" {
+  tab = take_over_strawberry()
+  tap_after(tab, [470, 500, 500])
+  expect tab.has_text(css("#advice"), "30 ms off on average. You tend to rush.")
+  expect tab.is_visible("Streak: 3. Best: 3.")
+}
+
+test "a tap is judged by what's heard, even when that lags the page" {
+  tab = take_over_strawberry()
+  Speaker.play.answer_next(Reading { position: cuts.to_ticks(0.25), time: 700.0 })
+  tap_after(tab, [700])
+  expect headline(tab) == "On time"
+}
+
+test "Space and both plates tap once each" {
+  tab = take_over_strawberry()
+  tab.press("space")
+  tab.click("Strawberry fork")
+  tab.click(css("#still-plate"))
+  expect mark_count(tab) == 3
+  tab.click("Wipe the plate")
+  tab.press("space")
+  expect mark_count(tab) == 1
+}
+
+test "cutting the player's pancake wipes its plate, and removing it ends her turn" {
+  tab = take_over_strawberry()
+  tap_after(tab, [500])
+  tab.click("More Blueberry slices")
+  expect mark_count(tab) == 1
+  tab.click("More Strawberry slices")
+  expect mark_count(tab) == 0
+  tap_after(tab, [300])
+  expect headline(tab) == "On time"
+  tab.click("Remove Strawberry")
+  expect tab.count(css("#report")) == 0
+}
+
+test "taking over another part hands the first one back" {
+  tab = take_over_strawberry()
+  tap_after(tab, [500])
+  tab.key_down("a")
+  tab.click("Tap Blueberry")
+  expect sounding() == [4] and mark_count(tab) == 0
+}
+
+test "taps count only while the part is a beat" {
+  tab = take_over_strawberry()
+  tab.click("Stop")
+  tab.press("s")
+  expect headline(tab) == "Crank it to carry on"
+  tab.type("Speed", "2")
+  tab.click(css("#still-plate"))
+  tab.key_down("s")
+  expect headline(tab) == "Too fast to tap" and mark_count(tab) == 0 and sounding() == [3, 4]
+}
+
+test "taking over slows a chord to a beat, and spinning up hands the part back" {
+  tab = open_tab("/")
+  tab.type("Speed", "2")
+  tab.click("Tap Blueberry")
+  expect rates(tab) == ["90 bpm", "120 bpm"]
+  tab.click("Spin up to a chord")
+  expect sounding() == [3, 4] and tab.count(css("#report")) == 0
+}

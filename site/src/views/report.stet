@@ -1,0 +1,87 @@
+// A still copy of the player's plate, and what its marks add up to.
+import ../rules/pancakes { Pancake }
+import ../rules/score { Verdict }
+import ../state/band
+import ../state/practice { Session }
+import ./marks { Marks, Symbol }
+import ./pancake { Batter, Plate, Slicing }
+
+// A smaller lean than this is just chance.
+const least_lean_ms = 15.0
+
+pub view Report(session: Session) {
+  live cake = Pancake { topping: session.topping, slices: session.attempt.slices }
+  live streak = score.streak(session.attempt)
+
+  <section class="panel" id="report" aria-label="Your plate">
+    <StillPlate key={@cake.topping} cake={@cake}/>
+    <div class="figures">
+      <h2>{headline(session)}</h2>
+      <p id="advice">{advice()}</p>
+      <Tally/>
+      <p id="streak">"Streak: {@streak.current}. Best: {@streak.best}."</p>
+      <div class="row">
+        <button class="small" on.click={wipe(@cake)}>"Wipe the plate"</button>
+        <button class="small" on.click={band.hand_back()}>"Hand it back"</button>
+      </div>
+    </div>
+  </section>
+}
+
+// The focus goes back to the plate, so that the next Space is a tap and not another wipe.
+fn wipe(cake: Pancake) {
+  practice.begin(cake)
+  Window.focus("still-plate")
+}
+
+view StillPlate(cake: Pancake) {
+  <button
+    id="still-plate"
+    class="plain"
+    aria-label="Tap"
+    autofocus
+    on.pointerdown={if event.button == 0 { practice.tap(event.time_stamp) }}
+    on.keydown={
+      if event.key is " " | "Enter" and not event.repeat { practice.tap(event.time_stamp) }
+    }
+  >
+    <svg viewBox="-120 -120 242 246" aria-hidden="true" style.color={cake.topping.color}>
+      <Plate/>
+      <Marks slices={cake.slices} spacing={12.0}/>
+      <g transform="scale(0.72)"><Batter topping={cake.topping}/><Slicing pancake={cake}/></g>
+    </svg>
+  </button>
+}
+
+view Tally() {
+  <ul class="tally" aria-label="The last {score.turns_shown} turns">
+    for verdict in Verdict.all {
+      <li>
+        <svg viewBox="-7 -7 14 14" aria-hidden="true"><Symbol verdict={verdict}/></svg>
+        "{verdict.label} "<b>"{practice.marks.count(mark => mark.verdict == verdict)}"</b>
+      </li>
+    }
+  </ul>
+}
+
+fn headline(session: Session) -> Text {
+  if practice.zone == :still { return "Crank it to carry on" }
+  if practice.zone != :beat { return "Too fast to tap" }
+  tap = session.attempt.taps.last() else return "Your turn"
+  mark = score.mark_of(tap, session.attempt.slices)
+  match mark.verdict {
+    :early => "{-mark.error_ms} ms early"
+    :late => "{mark.error_ms} ms late"
+    :extra => "That cut was already tapped"
+    :on_time | :missed => mark.verdict.label
+  }
+}
+
+fn advice() -> Text {
+  averages = score.averages(practice.marks)
+    else return "Each tap leaves a mark. Within {score.tolerance_ms} ms of a cut is on time."
+
+  summary = "In the last {score.turns_shown} turns, you were {averages.error_ms.to_fixed(0)} ms off on average."
+  if averages.lean_ms.abs() < least_lean_ms { return summary }
+  "{summary} You tend to {if averages.lean_ms < 0.0 { "rush" } else { "drag" }}."
+}
