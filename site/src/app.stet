@@ -1,3 +1,4 @@
+import widgets/toasts
 import widgets/tooltips
 import ./state/keys
 import ./state/practice
@@ -5,6 +6,7 @@ import ./state/speaker { Speaker, WebAudio }
 import ./views/chord { Chord }
 import ./views/counter { Counter }
 import ./views/masthead { Masthead }
+import ./views/menu { Menu }
 import ./views/pancake { Paints }
 import ./views/report { Report }
 import ./views/timeline { Timeline }
@@ -25,11 +27,13 @@ view Page() {
   >
     <Paints/>
     <Masthead/>
+    <Menu/>
     <Counter/>
     <div class="panels">
       <Timeline/>
       if practice.session is some(session) { <Report session={session}/> } else { <Chord/> }
     </div>
     <tooltips.Tooltips/>
+    <toasts.ToastList/>
   </main>
 }

@@ -1,10 +1,22 @@
 // Commands that involve the plates, the forks and the spindle together.
+import ../rules/cuts { Slices }
 import ../rules/pancakes { Pancake }
 import ../rules/tempo
 import ./forks
 import ./motion
 import ./plates
 import ./practice
+
+// How the slowest pancake sounds.
+pub live zone = tempo.zone(motion.rate(plates.counts.min() else 1))
+
+// A chord gives way to a chord on the same bottom note, so that the two can be compared.
+pub fn serve(counts: [Slices]) {
+  speed = if @zone == :pitch { tempo.chord_speed(counts) } else { tempo.beat_speed(counts) }
+  plates.start_over(counts)
+  pin_all(true)
+  motion.set_speed(speed)
+}
 
 pub fn sweep_to_beat() { sweep_to(tempo.beat_speed(plates.counts)) }
 

@@ -1,13 +1,22 @@
 // What's on the plates.
+import router
 import ../rules/cuts { Slices }
 import ../rules/pancakes { Pancake, Topping }
+import ../rules/recipes
 import ./forks
 import ./practice
 
-pub var batch = pancakes.batch_of([3, 4])
+pub var batch = pancakes.batch_of(recipes.parse(router.query("slices") else "") else [3, 4])
 pub live counts: List<Slices> = @batch.map(it => it.slices)
 
 pub fn find(topping: Topping) -> Pancake? { @batch.first_where(it => it.topping == topping) }
+
+pub fn start_over(new_counts: [Slices]) {
+  practice.end()
+  for cake in @batch { forks.put_away(cake.topping) }
+
+  @batch = pancakes.batch_of(new_counts)
+}
 
 pub fn add() { pancakes.add_one(edit @batch) }
 
@@ -24,4 +33,10 @@ pub fn recut(topping: Topping, more_slices: Int) {
 
   // The marks on the plate were matched to cuts that are now gone.
   if practice.is_mine(topping) { practice.begin(@batch[place]) }
+}
+
+task keep_in_address {
+  restart on @counts
+
+  router.replace("?slices={recipes.write(@counts)}")
 }
