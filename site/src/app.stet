@@ -5,6 +5,7 @@ import ./state/practice
 import ./state/speaker { Speaker, WebAudio }
 import ./views/chord { Chord }
 import ./views/counter { Counter }
+import ./views/help { Help }
 import ./views/masthead { Masthead }
 import ./views/menu { Menu }
 import ./views/pancake { Paints }
@@ -33,6 +34,7 @@ view Page() {
       <Timeline/>
       if practice.session is some(session) { <Report session={session}/> } else { <Chord/> }
     </div>
+    if keys.is_help_open { <Help/> }
     <tooltips.Tooltips/>
     <toasts.ToastList/>
   </main>

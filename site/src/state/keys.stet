@@ -1,10 +1,51 @@
 // What the keyboard does.
+import widgets/shortcuts { Command }
 import ../rules/pancakes { Topping }
+import ./band
 import ./forks
+import ./motion
 import ./plates
+import ./playback
 import ./practice
 
+const pace_step = 0.05
+
+pub type Shortcut = faster | slower | chord | beat | stop | unpin | mute | help
+
+pub const commands: List<Command<Shortcut>> = [
+  Command { id: :faster, label: "Crank faster", keys: "right" },
+  Command { id: :slower, label: "Crank slower", keys: "left" },
+  Command { id: :chord, label: "Spin up to a chord", keys: "c" },
+  Command { id: :beat, label: "Ease to a beat", keys: "b" },
+  Command { id: :stop, label: "Stop the spindle", keys: "x" },
+  Command { id: :unpin, label: "Unpin every fork", keys: "escape" },
+  Command { id: :mute, label: "Mute or unmute", keys: "m" },
+  Command { id: :help, label: "Show this help", keys: "?" },
+]
+
+pub var is_help_open = false
+var listener = shortcuts.Listener()
+
+pub fn show_help(is_open: Bool) { @is_help_open = is_open }
+
+fn run(shortcut: Shortcut) {
+  match shortcut {
+    :faster => motion.set_pace(motion.shaft.pace + pace_step)
+    :slower => motion.set_pace(motion.shaft.pace - pace_step)
+    :chord => band.sweep_to_chord()
+    :beat => band.sweep_to_beat()
+    :stop => motion.set_pace(0.0)
+    :unpin => band.pin_all(false)
+    :mute => playback.toggle_mute()
+    :help => show_help(true)
+  }
+}
+
 pub fn key_down(event: KeyEvent) {
+  if @listener.press(event, commands) is some(shortcut) { run(shortcut) } else { work_fork(event) }
+}
+
+fn work_fork(event: KeyEvent) {
   if event.ctrl or event.alt or event.meta { return }
   topping = topping_for(event) else return
   event.prevent_default()

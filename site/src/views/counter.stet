@@ -2,12 +2,14 @@
 import icons { Icon }
 import ../rules/pancakes
 import ../state/plates
+import ./coach { Coach }
 import ./crank { Crank }
 import ./station { Station }
 import ./throttle { Throttle }
 
 pub view Counter() {
   <section class="counter" aria-label="The spindle">
+    <Coach/>
     <ul class="stations" tabindex="-1">
       for cake in plates.batch { <Station cake={cake}/> }
       if plates.batch.size < pancakes.most_pancakes {

@@ -2,6 +2,7 @@
 import browser
 import icons { Icon }
 import widgets/toasts
+import ../state/keys
 import ../state/playback
 
 action copy_link() {
@@ -20,6 +21,9 @@ pub view Masthead() {
       <h1>"Pancake Polyrhythms"</h1>
       <p>"A chord is a rhythm in a hurry."</p>
     </hgroup>
+    <button class="ghost" on.click={keys.show_help(true)}>
+      <Icon name={icons.lightbulb}/>"How it works"
+    </button>
     <button class="ghost" on.click={copy_link()}><Icon name={icons.link}/>"Copy link"</button>
     <button class="ghost" on.click={playback.toggle_mute()}>
       <Icon name={if playback.is_muted { icons.volume_x } else { icons.volume_2 }}/>

@@ -1,0 +1,54 @@
+// A line that suggests what to try next.
+import ../rules/ratios
+import ../state/band
+import ../state/forks
+import ../state/plates
+import ../state/practice
+
+live forks_down = plates.batch.count(it => forks.is_down(it.topping))
+
+live idle_letter: Text? =
+  plates.batch.first_where(it => not forks.is_down(it.topping))?.topping.letter
+
+pub view Coach() {
+  <p class="coach" role="status">
+    <span class="for-keys">{hint(true)}</span>
+    <span class="for-touch">{hint(false)}</span>
+  </p>
+}
+
+fn hint(has_keys: Bool) -> Text {
+  if band.zone == :still { return "The spindle is at rest. Wind the crank to start it." }
+  if practice.session is some(session) and practice.zone == :beat {
+    target = if has_keys { session.topping.letter } else { "your plate" }
+    return "Tap {target} as each cut meets the fork. Pin it to hear the part as a guide."
+  }
+
+  // On a touch screen the sound can't start until a finger has lifted, so a pin comes first.
+  if @idle_letter is some(letter) and @forks_down == 0 {
+    if not has_keys {
+      return "Sound on! Pin a fork down, and it clicks at every cut."
+    }
+
+    return "Sound on! Hold the {letter} key to press its fork down. It clicks at every cut."
+  }
+
+  if @idle_letter is some(letter) and @forks_down == 1 {
+    return "Hold {if has_keys { letter } else { "another pancake" }} as well. They all meet on the syrup line."
+  }
+
+  speed_hint()
+}
+
+fn speed_hint() -> Str {
+  if band.zone == :beat {
+    return "Now crank it faster, and listen for the rhythm to melt."
+  }
+
+  if band.zone == :purr { return "Too fast to count, too slow to sing. Keep cranking!" }
+  if ratios.lowest_terms(plates.counts) == [4, 5, 6] {
+    return "Four, five and six clicks a turn: that’s all that a major chord is."
+  }
+
+  "The same clicks, fused into pitch. Try Major from the menu, or cut a chord of your own."
+}

@@ -1,0 +1,25 @@
+import test_tabs { css, open_tab }
+import ../helpers { FakeSpeaker }
+import ../state/speaker { Speaker }
+
+with test_tabs, Speaker = FakeSpeaker {}
+
+test "following the hints leads from one fork to a major chord" {
+  tab = open_tab("/")
+  coach = css(".coach")
+  expect tab.has_text(coach, "Hold the A key")
+  tab.key_down("a")
+  expect tab.has_text(coach, "Hold S as well")
+  tab.key_down("s")
+  expect tab.has_text(coach, "crank it faster")
+  tab.type("Speed", "1.2")
+  expect tab.has_text(coach, "Keep cranking")
+  tab.type("Speed", "2")
+  expect tab.has_text(coach, "Try Major")
+  tab.click("Major 4:5:6")
+  expect tab.has_text(coach, "all that a major chord is")
+  tab.click("Tap Kiwi")
+  expect tab.has_text(coach, "Tap D as each cut")
+  tab.click("Stop")
+  expect tab.has_text(coach, "at rest")
+}
