@@ -20,7 +20,7 @@ main {
   gap: 0.8rem;
   max-width: 80rem;
   margin: 0 auto;
-  padding: 0.9rem clamp(0.6rem, 2vw, 1.5rem) 2rem;
+  padding: 0.9rem clamp(0.6rem, 2vw, 1.5rem) 0.8rem;
   background: none;
   color: var(--syrup);
 }
@@ -29,6 +29,10 @@ main > header { display: flex; flex-wrap: wrap; align-items: center; gap: 0.3rem
 main > header hgroup { display: flex; flex-flow: row wrap; align-items: baseline; gap: 0 1rem; margin-right: auto; }
 main > header p { color: var(--syrup-muted); font: italic 1rem var(--font-heading); }
 h1 { font-size: clamp(1.5rem, 4vw, 1.9rem); font-weight: 700; letter-spacing: -0.02em; }
+
+@media (40rem < width < 64rem) {
+  main > header p { display: none; }
+}
 
 .panels { display: grid; grid-template-columns: repeat(auto-fit, minmax(min(100%, 27rem), 1fr)); gap: 0.8rem; }
 
@@ -44,7 +48,7 @@ h1 { font-size: clamp(1.5rem, 4vw, 1.9rem); font-weight: 700; letter-spacing: -0
 }
 
 .panel hgroup { display: flex; flex-flow: row wrap; align-items: baseline; gap: 0 0.8rem; }
-.panel h2 { font-size: 1.25rem; font-weight: 700; }
+.panel h2 { font: 700 1.2rem/1.4 var(--font-heading); }
 .panel hgroup p { color: var(--syrup-muted); }
 
 @keyframes whirl { to { rotate: -1turn; } }

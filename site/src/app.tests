@@ -39,3 +39,22 @@ test "the pancakes turn together, once in two seconds" {
   degrees = first.replace("rotate(", "").replace(")", "").to_float() else panic("not a rotation")
   expect degrees.is_near(-90.0, 3.0)
 }
+
+test "the page fits a phone, a tablet and a laptop" {
+  set_time_limit(120s)
+  tab = open_tab(each("/", "/?slices=12-13-14-15-16"))
+  tab.set_frame_rate(4)
+  tab.click("Tap Strawberry")
+  for width in [360, 820, 1280] {
+    tab.resize(width, 800)
+    expect not tab.overflows_horizontally(css("html, .counter, .station, .panel"))
+  }
+}
+
+test "clicking about at random breaks nothing" {
+  set_time_limit(120s)
+  tab = open_tab("/")
+  tab.set_frame_rate(4)
+  tab.run_random_steps(40)
+  expect 1 <= slice_counts(tab).size <= 5
+}

@@ -16,3 +16,8 @@
   .for-keys { display: none; }
   .for-touch { display: inline; }
 }
+
+/* A hint that changed the height would move a pancake out from under a finger. */
+@container (max-width: 50rem) {
+  .coach { height: 3.4rem; padding: 0 0.6rem; font-size: 0.85rem; }
+}

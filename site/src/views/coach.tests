@@ -1,4 +1,4 @@
-import test_tabs { css, open_tab }
+import test_tabs { css, open_blank_tab, open_tab }
 import ../helpers { FakeSpeaker }
 import ../state/speaker { Speaker }
 
@@ -22,4 +22,11 @@ test "following the hints leads from one fork to a major chord" {
   expect tab.has_text(coach, "Tap D as each cut")
   tab.click("Stop")
   expect tab.has_text(coach, "at rest")
+}
+
+test "a phone isn't told to press a key" {
+  tab = open_blank_tab()
+  tab.add_touch_screen()
+  tab.visit("/")
+  expect tab.texts(css(".coach")) == ["Sound on! Pin a fork down, and it clicks at every cut."]
 }

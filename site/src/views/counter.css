@@ -36,7 +36,8 @@
 }
 
 .stations {
-  --dish-height: min(16.5rem, 24cqw);
+  --dish-height: min(clamp(12rem, 100svh - 35rem, 20rem), var(--widest-dish));
+  --widest-dish: 29vw;
   display: flex;
   margin: 0;
   padding: 0 0 0.9rem;
@@ -44,7 +45,8 @@
   outline: none;
 }
 
-.stations:has(> :global(:nth-child(6))) { --dish-height: 20cqw; }
+.stations:has(> :global(:nth-child(5))) { --widest-dish: 24vw; }
+.stations:has(> :global(:nth-child(6))) { --widest-dish: min(19vw, 15.4rem); }
 .stations > :global(li) { flex: 1 1 0; min-width: 0; margin: 0; }
 
 /* Each dish draws its own length of the spindle, level with the middle of a plate. */
@@ -65,7 +67,7 @@
 .stations > .vacancy { flex-grow: 0.6; }
 
 .counter .vacancy button {
-  --size: min(6.5rem, 10cqw);
+  --size: clamp(5rem, 10cqw, 6.5rem);
   flex-direction: column;
   gap: 0.1rem;
   width: var(--size);
@@ -79,3 +81,11 @@
 }
 
 .counter .vacancy button:hover { background: #2f706b; }
+
+/* On a narrow screen the spindle runs in two rows. */
+@container (max-width: 46rem) {
+  .stations { flex-wrap: wrap; row-gap: 0.6rem; --widest-dish: 53vw; }
+  .stations > :global(li) { flex-basis: 50%; }
+  .stations:has(> :global(:nth-child(5))) { --widest-dish: 38vw; }
+  .stations:has(> :global(:nth-child(5))) > :global(li) { flex-basis: 33%; }
+}

@@ -1,13 +1,18 @@
 #report { display: flex; flex-wrap: wrap; justify-content: center; align-items: center; gap: 0.6rem 1.2rem; padding-block: 0.5rem; }
 
-#still-plate { flex: none; width: 13rem; height: auto; padding: 0; border-radius: 50%; touch-action: manipulation; }
+#still-plate { flex: none; width: 12.5rem; outline-offset: 0; height: auto; padding: 0; border-radius: 50%; touch-action: manipulation; }
 #still-plate:active { scale: 0.985; }
 #still-plate svg { display: block; width: 100%; height: auto; }
 
 .figures { display: grid; flex: 1 1 13rem; gap: 0.45rem; }
-.figures p { margin: 0; }
+.figures p, .figures h2 { margin: 0; }
 #advice { min-height: 2lh; color: var(--syrup-muted); }
 
 .tally { display: grid; grid-template-columns: repeat(auto-fill, 6.2rem); margin: 0; padding: 0; list-style: none; }
 .tally li { margin: 0; white-space: nowrap; }
 .tally svg { display: inline; width: 0.9rem; margin-right: 0.25rem; vertical-align: -0.12rem; }
+
+/* When the panels are stacked, this one stays next to the pancakes. */
+@media (max-width: 57rem) {
+  #report { order: -1; }
+}

@@ -1,4 +1,5 @@
 .station {
+  container-type: inline-size;
   position: relative;
   display: grid;
   grid-template-columns: minmax(0, 1fr);
@@ -26,4 +27,11 @@
   border-color: transparent;
   background: none;
   color: var(--counter-muted);
+}
+
+@container (max-width: 9.6rem) {
+  .knife output { min-width: 2.4rem; font-size: 0.7rem; line-height: 1; }
+  .knife b { display: block; }
+  .switches :global(svg) { display: none; }
+  .station .eat { top: 0; left: 70%; }
 }

@@ -11,3 +11,9 @@
 input { flex: 1; width: auto; margin: 0 0.5rem; accent-color: var(--butter); --primary: var(--butter); }
 
 .throttle .spin-up { border-color: var(--butter); color: var(--butter); font-weight: 700; }
+
+@container (max-width: 46rem) {
+  .throttle { padding-inline: 0.4rem; column-gap: 0.3rem; }
+  input { flex-basis: 100%; order: -1; }
+  button :global(svg) { display: none; }
+}
