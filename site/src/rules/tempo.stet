@@ -15,6 +15,11 @@ pub fn zone(rate: F64) -> Zone {
   if rate <= fastest_beat { :beat } else if rate < lowest_pitch { :purr } else { :pitch }
 }
 
+// How far the clicks have fused, from 0 for a beat to 1 for a pitch.
+pub fn fusion(rate: F64) -> F64 {
+  ((rate - fastest_beat) / (lowest_pitch - fastest_beat)).clamp(0.0, 1.0)
+}
+
 pub fn describe(rate: F64) -> Text {
   match zone(rate) {
     :still => "at rest"

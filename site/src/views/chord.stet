@@ -2,6 +2,7 @@
 import ../rules/harmony
 import ../rules/pancakes { Pancake }
 import ../rules/ratios { Ratio }
+import ../state/band
 import ../state/forks
 import ../state/plates
 import ./ruler { Ruler }
@@ -21,12 +22,16 @@ pub view Chord() {
       <p>"{@whose}: {ratios.lowest_terms(@counts).map(term => "{term}").join(":")}"</p>
     </hgroup>
     <Ruler/>
-    if @named.size == 1 { <p class="lonely">"Add a pancake to make an interval."</p> }
     <ul class="intervals">
       for i, low in @named {
         for high in @named[i + 1..] { <Interval low={low} high={high}/> }
       }
     </ul>
+    if @named.size == 1 {
+      <p class="aside">"Add a pancake to make an interval."</p>
+    } else if band.zone != :pitch {
+      <p class="aside">"That’s the harmony hiding in this rhythm. Crank it up to hear it."</p>
+    }
   </section>
 }
 

@@ -20,7 +20,7 @@ pub view Paints() {
         <stop offset="1" stop-color="#fae3aa"/>
       </radialGradient>
       <radialGradient id="china">
-        <stop offset="0.7" stop-color="#e9e2d2"/>
+        <stop offset="0.7" stop-color="#efe9db"/>
         <stop offset="0.82" stop-color="#fffdf7"/>
         <stop offset="1" stop-color="#f7f2e6"/>
       </radialGradient>

@@ -1,4 +1,4 @@
-svg { width: calc(100% - 1.2rem); height: 158px; margin-left: 1.2rem; overflow: visible; }
+.panel > svg { width: calc(100% - 1.2rem); height: 158px; margin-left: 1.2rem; overflow: visible; }
 text { fill: var(--syrup-muted); text-anchor: middle; }
 
 .step { stroke: var(--crust); }
@@ -8,7 +8,8 @@ text { fill: var(--syrup-muted); text-anchor: middle; }
 .count { font-size: 0.7rem; }
 .count.clicks { fill: var(--syrup); font-weight: 800; }
 
-.lane line { stroke: currentColor; stroke-width: 3; stroke-linecap: round; opacity: 0.3; }
+.string { overflow: visible; }
+.string path { fill: none; stroke: currentColor; stroke-width: 3; stroke-opacity: 0.4; vector-effect: non-scaling-stroke; }
 .lane circle { fill: var(--paper); stroke: currentColor; stroke-width: 2.5; }
 .lane.down circle { fill: currentColor; }
 .lane .struck { animation: strike 260ms ease-out; }

@@ -1,9 +1,11 @@
 // One turn of the spindle, unrolled into a line for each pancake.
+import math { tau }
 import ../rules/pancakes { Pancake }
 import ../rules/rhythm
 import ../state/forks
 import ../state/motion
 import ../state/plates
+import ../rules/tempo
 
 // More steps than this are too many to count aloud, or to draw.
 const countable_steps = 24
@@ -45,6 +47,8 @@ view Counting() {
 view Lane(cake: Pancake, y: F64) {
   live is_down = forks.is_down(cake.topping)
   live last_cut = (motion.phase * F64(cake.slices)).floor().to_int_clamped()
+  live wave = wave_path(cake.slices)
+  live swell = if @is_down { tempo.fusion(motion.rate(cake.slices)) } else { 0.0 }
 
   <g
     class="lane"
@@ -53,7 +57,9 @@ view Lane(cake: Pancake, y: F64) {
     style.color={cake.topping.color}
     transform="translate(0 {y})"
   >
-    <line x2="100%"/>
+    <svg class="string" viewBox="0 -1 1000 2" preserveAspectRatio="none" y="-1" height="2">
+      <path d={@wave} transform="scale(1 {max(6.0 * @swell, 0.01).to_fixed(2)})"/>
+    </svg>
     for cut in 0..cake.slices {
       <circle
         class.struck={@is_down and @is_followable and cut == @last_cut}
@@ -62,6 +68,16 @@ view Lane(cake: Pancake, y: F64) {
       />
     }
   </g>
+}
+
+// As a pancake's clicks fuse, its line swells into a wave that has a crest at each cut.
+fn wave_path(slices: Int) -> Text {
+  points = List.filled_by(251, i => {
+    depth = 1.0 - (tau * F64(slices * i) / 250.0).cos()
+    "{4 * i} {depth.to_fixed(2)}"
+  })
+
+  "M {points.join(" L ")}"
 }
 
 view Chant() {

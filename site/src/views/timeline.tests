@@ -25,3 +25,17 @@ test "the chant and a held pancake's dots follow the spindle" {
   expect tab.texts(css(".spoken")) == ["ter"]
   expect tab.attribute(css(".struck"), "cx") == "75.0%"
 }
+
+test "a held pancake's line becomes a wave once it sings" {
+  tab = open_tab("/")
+  tab.key_down("s")
+  line = css("#lane-strawberry path")
+  expect tab.attribute(line, "transform") == "scale(1 0.01)"
+  tab.type("Speed", "2")
+  expect tab.attribute(line, "transform") == "scale(1 6.00)"
+  expect tab.attribute(css("#lane-blueberry path"), "transform") == "scale(1 0.01)"
+
+  // Halfway round, four slices have a cut and three are midway between two.
+  expect (tab.attribute(line, "d") else "").contains("L 500 0.00")
+  expect (tab.attribute(css("#lane-blueberry path"), "d") else "").contains("L 500 2.00")
+}
