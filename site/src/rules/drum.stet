@@ -57,7 +57,7 @@ pub fn Drum.new(hertz: F64) -> Drum { Drum { hertz } }
 pub fn Drum.tune(edit self, clicks_per_second: F64, sample_rate: F64) {
   @thud.tune(@hertz.hypot(clicks_per_second), 50.0 + 3.0 * clicks_per_second, sample_rate)
   @tick.tune(5.4 * @hertz + clicks_per_second, 190.0 + 6.0 * clicks_per_second, sample_rate)
-  @strength = 0.2 + 0.35 / (1.0 + clicks_per_second / 15.0)
+  @strength = 0.28 + 0.27 / (1.0 + clicks_per_second / 15.0)
 }
 
 // A cut nearly always passes between two samples. Rounding to one would make high notes rough.
