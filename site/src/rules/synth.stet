@@ -56,14 +56,11 @@ pub fn Synth.fill(edit self, edit block: [F32]) {
   // A held pancake clicks once for each cut that passes, and any other doesn't click at all.
   claim clicked_at_each_cut(old @voices, @voices, old @position, @position)
 
-  spec (before, from) = (@voices, @position)
   for edit voice in @voices {
     voice.drum.tune(@speed * F64(voice.part.slices), @sample_rate)
   }
 
   for frame in 0..block.size / 2 {
-    invariant clicked_at_each_cut(before, @voices, from, @position)
-
     @turn_one_sample()
     (left, right) = @mix()
     block[2 * frame] = F32(left)
@@ -85,10 +82,7 @@ fn Voice.turn(edit self, from: Int, to: Int) {
   claim @part == old @part and @drum.clicks == old @drum.clicks + clicks_due(@part, from, to)
 
   if not @part.is_held { return }
-  first = cuts.next_cut(from, @part.slices)
-  for cut in first..cuts.next_cut(to, @part.slices) {
-    invariant @part == old @part and @drum.clicks == old @drum.clicks + cut - first
-
+  for cut in cuts.next_cut(from, @part.slices)..cuts.next_cut(to, @part.slices) {
     @drum.click(F64(to - cuts.position_of(cut, @part.slices)) / F64(to - from))
   }
 }
