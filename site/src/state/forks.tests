@@ -1,4 +1,4 @@
-import test_tabs { css, open_tab }
+import test_tabs { css, open_tab, wait }
 import ../helpers { FakeSpeaker, forks_down }
 import ./speaker { Speaker }
 
@@ -64,4 +64,27 @@ test "a new pancake doesn't inherit the fork of one that was removed" {
   tab.click("Remove Blueberry")
   tab.click("Add a pancake")
   expect forks_down(tab) == ""
+}
+
+test "Space or Enter holds the fork that has the focus" {
+  tab = open_tab("/")
+  key = each("space", "enter")
+  tab.focus("Strawberry fork")
+  tab.key_down(key)
+  expect forks_down(tab) == "S"
+  tab.key_up(key)
+  expect forks_down(tab) == ""
+}
+
+test "a held fork sparks at its own cuts, and no other's" {
+  tab = open_tab("/")
+  tab.set_frame_rate(10)
+  tab.key_down("a")
+  wait(600ms)
+  expect tab.attribute(css("#station-strawberry .spark"), "opacity") == "0.00"
+  tab.key_down("s")
+
+  // Strawberry's cut passed 100 ms ago, so its spark has faded to a third.
+  expect tab.attribute(css("#station-strawberry .spark"), "opacity") == "0.33"
+  expect tab.attribute(css("#station-blueberry .spark"), "opacity") == "0.00"
 }

@@ -126,3 +126,16 @@ test "taking over slows a chord to a beat, and spinning up hands the part back" 
   tab.click("Spin up to a chord")
   expect sounding() == [3, 4] and tab.count(css("#report")) == 0
 }
+
+test "a tap between two frames is judged by its own time" {
+  tab = take_over_strawberry()
+  tab.set_frame_rate(4)
+  tap_after(tab, [617])
+  expect headline(tab) == "117 ms late"
+}
+
+test "a mark moves in by a ring when it's a turn old" {
+  tab = take_over_strawberry()
+  tap_after(tab, [500, 2100])
+  expect tab.attribute(css("#report .on_time > .spot"), "transform") == "translate(93.0 -0.0)"
+}

@@ -23,6 +23,7 @@ test "the chant and a held pancake's dots follow the spindle" {
   expect tab.attribute(css(".struck"), "cx") == "25.0%"
   wait(800ms)
   expect tab.texts(css(".spoken")) == ["ter"]
+  expect tab.attribute(css(".playhead"), "x1") == "80.00%"
   expect tab.attribute(css(".struck"), "cx") == "75.0%"
 }
 
