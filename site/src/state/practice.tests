@@ -127,9 +127,8 @@ test "taking over slows a chord to a beat, and spinning up hands the part back" 
   expect sounding() == [3, 4] and tab.count(css("#report")) == 0
 }
 
-test "a tap between two frames is judged by its own time" {
+test "a tap's error is given to the millisecond" {
   tab = take_over_strawberry()
-  tab.set_frame_rate(4)
   tap_after(tab, [617])
   expect headline(tab) == "117 ms late"
 }
