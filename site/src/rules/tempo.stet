@@ -4,15 +4,19 @@ import ./harmony
 
 // These are in clicks a second. The first is about as fast as a finger can tap, and the second is
 // the lowest note of a piano.
-pub const fastest_beat = 8.0
+const fastest_beat = 8.0
 pub const lowest_pitch = 27.5
 const middle_c = 261.63
+
+// A speed goes through the crank's gears and back, so a rate of eight can come out a hair over.
+const rounding_slack = 1e-6
 
 pub type Zone = still | beat | purr | pitch
 
 pub fn zone(rate: F64) -> Zone {
   if rate <= 0.0 { return :still }
-  if rate <= fastest_beat { :beat } else if rate < lowest_pitch { :purr } else { :pitch }
+  if rate <= fastest_beat + rounding_slack { return :beat }
+  if rate < lowest_pitch { :purr } else { :pitch }
 }
 
 // How far the clicks have fused, from 0 for a beat to 1 for a pitch.
@@ -24,6 +28,8 @@ pub fn describe(rate: F64) -> Text {
   match zone(rate) {
     :still => "at rest"
     :beat => "{(rate * 60.0).to_fixed(0)} bpm"
+    // Eight a second can be tapped, so a rate that can't is never rounded down to that.
+    :purr if rate < 9.0 => "{max(rate, 8.1).to_fixed(1)} a second"
     :purr => "{rate.to_fixed(0)} a second"
     :pitch => "{harmony.nearest_note(rate)} · {rate.to_fixed(0)} Hz"
   }

@@ -5,6 +5,11 @@ test "a rate reads as a tempo, a count or a note" {
     == ["at rest", "90 bpm", "480 bpm", "20 a second", "A4 · 440 Hz"]
 }
 
+test "only a rounding error over eight a second is still a beat" {
+  expect [8.00000001, 8.001, 8.5, 9.0].map(describe)
+    == ["480 bpm", "8.1 a second", "8.5 a second", "9 a second"]
+}
+
 test "any pancake can be slowed to a beat and spun up to a C" (slices: Slices) {
   expect zone(beat_speed([slices]) * F64(slices)) == :beat
   expect describe(chord_speed([slices]) * F64(slices)) is "C3 · 131 Hz" | "C4 · 262 Hz"

@@ -138,3 +138,56 @@ test "a mark moves in by a ring when it's a turn old" {
   tap_after(tab, [500, 2100])
   expect tab.attribute(css("#report .on_time > .spot"), "transform") == "translate(93.0 -0.0)"
 }
+
+test "Tap leaves a part that can be tapped, for every count of slices" {
+  set_time_limit(120s)
+
+  // The slider is left alone, or put at rest or at the top before each Tap.
+  pace = each("", "0", "2.55")
+  tab = open_tab("/?slices=1")
+  for slices in 1..=16 {
+    if slices > 1 { tab.click("More Blueberry slices") }
+    if pace != "" { tab.type("Speed", pace) }
+    tab.click("Tap Blueberry")
+    tab.press("a")
+    expect (slices, headline(tab)) == (slices, "On time")
+    tab.click("Hand it back")
+  }
+}
+
+type WayToEight = as_it_opens | by_cutting | by_arrows | by_easing
+
+test "tapping works at exactly eight clicks a second, however that's reached" {
+  way = each(WayToEight.as_it_opens, :by_cutting, :by_arrows, :by_easing)
+  tab = open_tab("/")
+  tab.set_frame_rate(4)
+  if way != :as_it_opens { tab.click("Tap Strawberry") }
+  if way is :by_arrows | :by_easing { tab.press("right") }
+  if way == :by_arrows { tab.press("left") }
+  if way == :by_easing { tab.click("Ease to a beat") }
+  wait(500ms)
+  for _ in 0..12 { tab.click("More Strawberry slices") }
+  if way == :as_it_opens { tab.click("Tap Strawberry") }
+  expect rates(tab) == ["90 bpm", "480 bpm"]
+  tap_after(tab, [125, 125, 125])
+  expect mark_count(tab) == 3 and tab.is_visible("Extra 0") and tab.is_visible("Missed 0")
+}
+
+test "just over eight clicks a second is too fast to tap, and isn't shown as eight" {
+  tab = open_tab("/?slices=3-16")
+  tab.click("Tap Strawberry")
+  tab.type("Speed", "0.42")
+  tab.press("s")
+  expect rates(tab) == ["92 bpm", "8.1 a second"]
+  expect headline(tab) == "Too fast to tap" and mark_count(tab) == 0
+}
+
+test "Tap keeps a speed that can be tapped to, and ends a sweep that would leave it" {
+  tab = open_tab("/")
+  tab.set_frame_rate(4)
+  tab.type("Speed", "1")
+  tab.click("Spin up to a chord")
+  tab.click("Tap Blueberry")
+  wait(1s)
+  expect rates(tab) == ["463 bpm", "10 a second"] and headline(tab) == "Your turn"
+}
