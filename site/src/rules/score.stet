@@ -22,8 +22,18 @@ pub data Mark { verdict: Verdict, cut: Int, position: Int, error_ms: Int = 0, ag
 pub fn Mark.is_credited(self) -> Bool { @verdict is :on_time | :early | :late }
 
 pub fn mark_of(tap: Tap, slices: cuts.Slices) -> Mark {
-  turns_late = cuts.to_turns(tap.position - cuts.position_of(tap.cut, slices))
-  error_ms = (turns_late / tap.speed * 1000.0).round().to_int_clamped()
+  claim result.cut == tap.cut and result.position == tap.position
+  claim result.is_credited() == tap.is_credited and result.verdict != :missed
+  claim if tap.is_credited {
+    (result.verdict == :early) == (result.error_ms < -40)
+      and (result.verdict == :late) == (result.error_ms > 40)
+  }
+
+  // The error is the time from the cut to the tap, at the speed that the spindle had then.
+  spec ticks_late = tap.position - cuts.position_of(tap.cut, slices)
+  claim is_time_for(result.error_ms, ticks_late, tap.speed)
+
+  error_ms = milliseconds_for(tap.position - cuts.position_of(tap.cut, slices), tap.speed)
   verdict: Verdict = if not tap.is_credited {
     :extra
   } else if error_ms < -tolerance_ms {
@@ -35,6 +45,19 @@ pub fn mark_of(tap: Tap, slices: cuts.Slices) -> Mark {
   }
 
   Mark { verdict, cut: tap.cut, position: tap.position, error_ms }
+}
+
+fn milliseconds_for(ticks: Int, speed: F64) -> Int {
+  claim is_time_for(result, ticks, speed)
+
+  (cuts.to_turns(ticks) / speed * 1000.0).round().to_int_clamped()
+}
+
+// To the nearest millisecond. A spindle that's all but stopped is left out, as its times have no
+// bound.
+spec fn is_time_for(milliseconds: Int, ticks: Int, speed: F64) -> Bool {
+  is_covered = 0.001 <= speed <= 10.0 and -cuts.ticks_per_turn <= ticks <= cuts.ticks_per_turn
+  not is_covered or (F64(milliseconds) - F64(ticks) / 720_720.0 / speed).abs() <= 0.501
 }
 
 // A cut counts as missed only between two taps, so the player may stop to study the plate.

@@ -42,6 +42,11 @@ pub fn Spindle.speed(self) -> F64 { speed_at(@pace) }
 
 // A tap comes between two frames, so it can't use the position that was last drawn.
 pub fn Spindle.position_at(self, time: F64) -> Int {
+  // To within a tick, it has gone on turning at its speed, before or after the last frame.
+  claim if 0.0 <= @speed() <= 200.0 and (time - @time).abs() <= 60_000.0 {
+    (F64(result - @position) - 720_720.0 * @speed() * (time - @time)).abs() <= 1.0
+  }
+
   @position + cuts.to_ticks(@speed() * (time - @time) / 1000.0)
 }
 

@@ -29,7 +29,7 @@ pub fn Attempt.tap(edit self, position: Int, speed: F64) {
   spec count = old @taps.size
   claim @slices == old @slices
   claim @taps.size == count + 1 and identical(@taps[..count], old @taps[..])
-  claim @taps[count].position == position
+  claim @taps[count].position == position and identical(@taps[count].speed, speed)
 
   // A tap is refused credit only if its cut has had it already.
   claim @taps[count].is_credited

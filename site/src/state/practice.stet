@@ -1,6 +1,7 @@
 // The part that the player has taken over, if any.
 import ../rules/pancakes { Pancake, Topping }
 import ../rules/score { Mark }
+import ../rules/spindle { Spindle }
 import ../rules/taps { Attempt }
 import ../rules/tempo
 import ./forks
@@ -38,6 +39,14 @@ pub fn press(grip: forks.Grip, topping: Topping, time: F64) {
 }
 
 pub fn tap(time: F64) {
+  // A tap is judged by where the spindle was at that very time, and by how fast it was turning.
+  claim before Attempt.tap(_, judged_position, judged_speed) {
+    last Spindle.position_at(shaft, time) returned judged_position
+      and identical(judged_speed, shaft.speed())
+  }
+
+  claim Attempt.tap.calls.size == if old (@session is not none and @zone == :beat) { 1 } else { 0 }
+
   if @zone != :beat { return }
   (position, speed) = (motion.shaft.position_at(time), motion.speed)
   if edit @session is some(now) {

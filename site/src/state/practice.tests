@@ -191,3 +191,35 @@ test "Tap keeps a speed that can be tapped to, and ends a sweep that would leave
   wait(1s)
   expect rates(tab) == ["463 bpm", "10 a second"] and headline(tab) == "Your turn"
 }
+
+test "an error is measured at the speed of its own tap, whatever the speed becomes" {
+  // Ten slices slow the spindle to a turn in five seconds, so a cut passes every 1,250 ms.
+  tab = open_tab("/?slices=10-4")
+  tab.set_frame_rate(4)
+  tab.click("Stop")
+  tab.click("Tap Strawberry")
+  tap_after(tab, [1150])
+  expect headline(tab) == "100 ms early"
+
+  // On that cut, it speeds up to 0.875 turns a second, and the next cut is 286 ms away.
+  wait(100ms)
+  tab.type("Speed", "0.6")
+  expect headline(tab) == "100 ms early"
+  tap_after(tab, [360])
+  expect headline(tab) == "74 ms late" and tab.has_text(css("#advice"), "were 87 ms off")
+}
+
+test "every way of tapping is timed from its own press" {
+  tab = take_over_strawberry()
+  tab.set_frame_rate(4)
+  var headlines = List<Text>()
+  for target in ["Strawberry fork", css("#still-plate")] {
+    for way in ["pointer", "space", "enter"] {
+      wait(if headlines.is_empty() { 550ms } else { 510ms })
+      if way == "pointer" { tab.click(target) } else { tab.press_in(target, way) }
+      headlines.push(headline(tab))
+    }
+  }
+
+  expect headlines == [50, 60, 70, 80, 90, 100].map(error => "{error} ms late")
+}
