@@ -1,5 +1,8 @@
 import widgets/toasts
 import widgets/tooltips
+import ./rules/drum
+import ./rules/synth
+import ./rules/taps
 import ./state/keys
 import ./state/practice
 import ./state/speaker { Speaker, WebAudio }
@@ -13,6 +16,11 @@ import ./views/report { Report }
 import ./views/timeline { Timeline }
 
 with Speaker = WebAudio {}
+
+// Nothing can go around the functions whose claims say when a drum clicks and how a tap is timed.
+claim never uses drum.Ring.strike except [drum.Drum.click]
+claim never uses drum.Drum.click except [synth.Synth.fill, synth.Synth.obey]
+claim never uses taps.Attempt.tap except [practice.tap]
 
 view Page() {
   // A browser allows sound as a mouse goes down, but only as a finger lifts.

@@ -50,7 +50,11 @@ pub type Drum {
 }
 
 // `hertz` gives the drum its own color, so that the ear can tell the pancakes apart.
-pub fn Drum.new(hertz: F64) -> Drum { Drum { hertz } }
+pub fn Drum.new(hertz: F64, sample_rate: F64) -> Drum {
+  var drum = Drum { hertz }
+  drum.tune(0.0, sample_rate)
+  drum
+}
 
 // Faster clicks are shorter and softer. Each has then died away before the next, so the pitch that
 // one hears is their rate, and not the drum's own ring.

@@ -28,20 +28,36 @@ pub type Synth {
   voices: List<Voice>,
   is_muted: Bool = false,
 }
+  claim @voices.size == voice_count
 
 pub fn Synth.new(sample_rate: F64, position: Int, speed: F64) -> Synth {
-  voices = List.filled_by(voice_count, i => Voice { drum: Drum(drum_hertz[i]), pan: pans[i] })
+  claim every voice in result.voices { voice.drum.clicks == 0 and not voice.part.is_held }
+
+  voices = List.filled_by(voice_count, i => {
+    Voice { drum: Drum(drum_hertz[i], sample_rate), pan: pans[i] }
+  })
+
   Synth { position, speed, wanted_speed: speed, sample_rate, voices }
 }
 
 // Joins a spindle that has been turning in silence, without sounding what happened meanwhile.
 pub fn Synth.jump_to(edit self, position: Int, orders: Orders) {
+  claim @position == position and play_as_ordered(@voices, orders)
+  claim every i, voice in @voices { voice.drum.clicks == (old @voices)[i].drum.clicks }
+
   @position = position
   @speed = orders.speed
   for i, edit voice in @voices { voice.part = orders.parts.get(i) else Part {} }
 }
 
 pub fn Synth.obey(edit self, orders: Orders) {
+  claim @position == old @position and play_as_ordered(@voices, orders)
+
+  // Only a new tap makes a click. Wiping the plate, which lowers the count, doesn't.
+  claim every i, was in old @voices {
+    @voices[i].drum.clicks - was.drum.clicks == (@voices[i].part.taps - was.part.taps).clamp(0, 1)
+  }
+
   @wanted_speed = orders.speed
   @is_muted = orders.is_muted
   for i, edit voice in @voices {
@@ -55,6 +71,9 @@ pub fn Synth.obey(edit self, orders: Orders) {
 pub fn Synth.fill(edit self, edit block: [F32]) {
   // A held pancake clicks once for each cut that passes, and any other doesn't click at all.
   claim clicked_at_each_cut(old @voices, @voices, old @position, @position)
+
+  // It never turns back, so no cut can come round early for a second click.
+  claim @position >= old @position
 
   for edit voice in @voices {
     voice.drum.tune(@speed * F64(voice.part.slices), @sample_rate)
@@ -70,6 +89,7 @@ pub fn Synth.fill(edit self, edit block: [F32]) {
 
 fn Synth.turn_one_sample(edit self) {
   claim clicked_at_each_cut(old @voices, @voices, old @position, @position)
+  claim @position >= old @position
 
   @speed += (@wanted_speed - @speed) / (glide_seconds * @sample_rate)
   from = @position
@@ -97,6 +117,12 @@ fn Synth.mix(edit self) -> (F64, F64) {
 
   // Every fork clicks at once on the starting line, and tanh keeps that peak from clipping.
   if @is_muted { (0.0, 0.0) } else { (left.tanh(), right.tanh()) }
+}
+
+spec fn play_as_ordered(voices: [Voice], orders: Orders) -> Bool {
+  every i, voice in voices {
+    if i < orders.parts.size { voice.part == orders.parts[i] } else { not voice.part.is_held }
+  }
 }
 
 spec fn clicks_due(part: Part, from: Int, to: Int) -> Int {

@@ -106,3 +106,14 @@ test "a synth that joins late plays the next cut, and no tap from before" {
   synth.jump_to(cuts.to_ticks(9.1), orders)
   expect onsets(listen(edit synth, orders, 500)) == [300]
 }
+
+test "wiping the plate makes no sound, and the next tap does" {
+  var synth = Synth(rate, 0, 0.5)
+  var heard = List<List<Int>>()
+  for taps in [1, 2, 0, 1] {
+    orders = Orders { speed: 0.5, parts: [Part { slices: 4, taps }] }
+    heard.push(onsets(listen(edit synth, orders, 300)))
+  }
+
+  expect heard == [[0], [0], [], [0]]
+}
