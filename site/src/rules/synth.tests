@@ -7,22 +7,31 @@ fn held(counts: [Slices], speed: F64) -> Orders {
   Orders { speed, parts: counts.map(slices => Part { slices, is_held: true }) }
 }
 
-// The left channel of what the synth plays next, in blocks of 10 ms.
-fn listen(edit synth: Synth, orders: Orders, milliseconds: Int) -> List<F64> {
+type Ear = left | right
+
+// What one ear hears the synth play next, in blocks of 10 ms.
+fn listen(edit synth: Synth, orders: Orders, milliseconds: Int, ear: Ear = :left) -> List<F64> {
   synth.obey(orders)
   var heard = List<F64>()
   var block = List.filled(320, F32(0.0))
   for _ in 0..milliseconds / 10 {
     synth.fill(edit block)
-    for i in 0..block.size by 2 { heard.push(F64(block[i])) }
+    for i in Int(ear)..block.size by 2 { heard.push(F64(block[i])) }
   }
 
   heard
 }
 
-fn play(orders: Orders, milliseconds: Int) -> List<F64> {
+fn play(orders: Orders, milliseconds: Int, ear: Ear = :left) -> List<F64> {
   var synth = Synth(rate, 0, orders.speed)
-  listen(edit synth, orders, milliseconds)
+  listen(edit synth, orders, milliseconds, ear: ear)
+}
+
+fn peak(samples: [F64]) -> F64 {
+  var loudest = 0.0
+  for sample in samples { loudest = max(loudest, sample.abs()) }
+
+  loudest
 }
 
 // The millisecond at which each sound begins, after at least 10 ms of quiet.
@@ -54,7 +63,7 @@ test "three against four is heard at the thirds and the quarters of each turn" {
 }
 
 test "four, five and six slices at speed sound a major chord, and nothing between its notes" {
-  chord = play(held([4, 5, 6], 65.0), 1000)
+  chord = play(held([4, 5, 6], 65.0), 1000, ear: each(:left, :right))
   var notes = List<Int>()
   for hertz in 200..500 by 5 {
     if loudness_at(F64(hertz), chord) > 0.001 { notes.push(hertz) }
@@ -82,8 +91,14 @@ test "the spindle follows a change of speed" {
 }
 
 test "a stopped or muted spindle is silent" {
-  expect play(held([3, 4], 0.0), 100).all(sample => sample == 0.0)
-  expect play(Orders { ..held([3, 4], 9.0), is_muted: true }, 100).all(sample => sample == 0.0)
+  orders = each(held([3, 4], 0.0), Orders { ..held([3, 4], 9.0), is_muted: true })
+  expect play(orders, 100, ear: each(:left, :right)).all(sample => sample == 0.0)
+}
+
+test "unmuting brings back the next cut" {
+  var synth = Synth(rate, 0, 0.5)
+  _ = listen(edit synth, Orders { ..held([4], 0.5), is_muted: true }, 700)
+  expect onsets(listen(edit synth, held([4], 0.5), 1000)) == [300, 800]
 }
 
 test "a tap sounds once, however often its orders are sent" {
@@ -96,7 +111,8 @@ test "a tap sounds once, however often its orders are sent" {
 
 test "five forks are loud enough at any speed, and never clip" {
   slices: Slices = each(1, 16)
-  samples = play(held(List.filled(5, slices), each(0.2, 8.0, 131.0)), 200)
+  ear: Ear = each(:left, :right)
+  samples = play(held(List.filled(5, slices), each(0.2, 8.0, 131.0)), 200, ear: ear)
   expect samples.any(sample => sample.abs() > 0.1) and samples.all(sample => sample.abs() < 0.95)
 }
 
@@ -116,4 +132,30 @@ test "wiping the plate makes no sound, and the next tap does" {
   }
 
   expect heard == [[0], [0], [], [0]]
+}
+
+test "every pancake's cuts are heard in both ears, for every count of slices" {
+  slices: Slices = each(1..=16)
+  parts = List.filled(each(0..voice_count), Part {}) + [Part { slices, is_held: true }]
+  left = play(Orders { speed: 0.5, parts }, 1950, ear: :left)
+  right = play(Orders { speed: 0.5, parts }, 1950, ear: :right)
+  for times in [onsets(left), onsets(right)] {
+    expect times.size == slices
+    for cut, time in times {
+      expect F64(time).is_near(2000.0 * F64(cut) / F64(slices), 1.0)
+    }
+  }
+
+  // A pancake may lean to one side, but by less than 10 dB.
+  expect peak(left) > 0.1 and peak(right) > 0.1 and 0.33 < peak(left) / peak(right) < 3.0
+}
+
+test "the spindle keeps its speed at any device's sample rate" {
+  (sample_rate, speed) = (each(16_000, 44_100, 48_000, 96_000), each(0.125, 131.0))
+  var synth = Synth(F64(sample_rate), 0, speed)
+  var tenth_of_a_second = List.filled(2 * sample_rate / 10, F32(0.0))
+  synth.fill(edit tenth_of_a_second)
+
+  // A sample is a whole number of ticks, which costs a slow spindle up to a twentieth of a percent.
+  expect (10.0 * cuts.to_turns(synth.position) / speed).is_near(1.0, 0.0006)
 }
