@@ -1,6 +1,7 @@
 // The device that plays the synth. It's a port so that tests can hear what the page asks for.
 import browser
 import sound
+import ../rules/latency { Output }
 import ../rules/spindle { Reading }
 import ../rules/synth { Orders, Synth }
 
@@ -84,13 +85,9 @@ task run_synth {
   }
 }
 
-// The synth runs ahead of the ear, so this works out when its position will be heard. It gives
-// none if the answer took so long that there's no telling when it was true.
 fn reading(audio: AudioContext, position: Int, asked_at: F64) -> Reading? {
   answered_at = audio.current_time
-  if answered_at - asked_at > 0.03 { return none }
   stamp = audio.get_output_timestamp()
-  (playing, played_at) = (try stamp.context_time, try stamp.performance_time)
-  if played_at == 0.0 { return none }
-  Reading { position, time: played_at + ((asked_at + answered_at) / 2.0 - playing) * 1000.0 }
+  output = Output { audio_seconds: try stamp.context_time, page_ms: try stamp.performance_time }
+  Reading { position, time: try output.heard_at(asked_at, answered_at) }
 }
