@@ -1,0 +1,52 @@
+// Runs before the page does, and listens in on whatever the page connects to its speakers.
+window.ear = {
+  audio: null,
+  onBlock: () => {},
+
+  async until(what, isDone) {
+    const deadline = performance.now() + 60_000;
+    while (!isDone()) {
+      if (performance.now() > deadline) throw new Error(`gave up waiting for ${what}`);
+      await new Promise(resume => setTimeout(resume, 10));
+    }
+  },
+
+  async record(seconds) {
+    const sound = { start: null, left: [], right: [] };
+    ear.onBlock = block => {
+      sound.start ??= block.start;
+      sound.left.push(...block.left);
+      sound.right.push(...block.right);
+    };
+    await ear.until("sound", () => sound.left.length >= seconds * ear.audio?.sampleRate);
+    ear.onBlock = () => {};
+    return { ...sound, rate: ear.audio.sampleRate };
+  },
+
+  async frames(count) {
+    for (let i = 0; i < count; i++) await new Promise(requestAnimationFrame);
+  },
+
+  // Lets the latest orders take effect. It counts frames and samples, so a slow machine gets longer.
+  async settle() {
+    await ear.record(0.1);
+    await ear.frames(10);
+    await ear.record(0.3);
+  },
+};
+
+{
+  const connect = AudioNode.prototype.connect;
+  AudioNode.prototype.connect = function (target, ...rest) {
+    if (target instanceof AudioDestinationNode) {
+      ear.audio = this.context;
+      ear.audio.audioWorklet.addModule("/recorder.js").then(() => {
+        const stereo = { numberOfOutputs: 0, channelCount: 2, channelCountMode: "explicit" };
+        const recorder = new AudioWorkletNode(ear.audio, "recorder", stereo);
+        recorder.port.onmessage = event => ear.onBlock(event.data);
+        connect.call(this, recorder);
+      });
+    }
+    return connect.call(this, target, ...rest);
+  };
+}
