@@ -46,6 +46,21 @@ def loudness(sound, ear, hertz):
     return abs(sum(cmath.rect(it, step * i) for i, it in enumerate(sound[ear]))) / len(sound[ear])
 
 
+def click(tab, label):
+    """Works a button without a pointer, and so without waking the sound."""
+    has_label = f"it => (it.ariaLabel ?? it.textContent) == {label!r}"
+    tab.run(f"[...document.querySelectorAll('button')].find({has_label}).click()")
+
+
+def shown_error_ms(tab):
+    headline = tab.run("ear.frames(2).then(() => document.querySelector('#report h2').textContent)")
+    if headline == "On time":
+        return 0
+    number, _, verdict = headline.partition(" ms ")
+    assert verdict in ["early", "late"], headline
+    return int(number) if verdict == "late" else -int(number)
+
+
 def a_pancake_clicks_at_its_cuts_while_it_is_held(tab):
     tab.visit("/")
     tab.key_down("a")
@@ -72,9 +87,46 @@ def four_five_and_six_spin_up_to_a_major_chord_that_can_be_muted(tab):
     expect_silence(tab)
 
 
+def a_tap_is_judged_by_what_is_heard_even_between_frames(tab):
+    # Strawberry's cuts come every 1.25 s, and it's the only pancake that's pinned.
+    tab.visit("/?slices=10-4")
+    tab.run("ear.extraDelay = 0.2")
+    tab.press("x")
+    for label in ["Tap Strawberry", "Pin Blueberry", "Pin Strawberry"]:
+        click(tab, label)
+
+    # A busy machine drops sound, and the page then needs some frames to get back in step. So this
+    # asks for a run of good taps, which a page with a wrong sum would never make.
+    misjudged_by = []
+    while len(misjudged_by) < 3 or max(map(abs, misjudged_by[-3:])) > 20:
+        assert len(misjudged_by) < 15, f"taps were misjudged by these ms: {misjudged_by}"
+        cut = clicks(listen(tab, 1.3), "left")[0]
+        late_ms = round(1000 * tab.run(f"ear.tapLate('s', {cut}, 1.25, 0.15)"))
+        misjudged_by.append(shown_error_ms(tab) - late_ms)
+    print(f"  to within these ms: {misjudged_by}")
+
+
+def the_sound_joins_the_spindle_where_it_is_each_time_that_it_starts(tab):
+    tab.visit("/")
+    playhead = "ear.frames(2).then(() => document.querySelector('.playhead').getAttribute('x1'))"
+    before = "0.00%"
+    for _ in range(2):
+        click(tab, "Hemiola 2:3")
+        tab.run("ear.frames(10)")
+        click(tab, "Stop")
+        stopped_at = tab.run(playhead)
+        tab.press("a")
+        expect_silence(tab)
+        assert tab.run(playhead) == stopped_at != before, (before, stopped_at, tab.run(playhead))
+        before = stopped_at
+        tab.run("ear.audio.suspend().then(() => ear.frames(10))")
+
+
 TESTS = [
     a_pancake_clicks_at_its_cuts_while_it_is_held,
     four_five_and_six_spin_up_to_a_major_chord_that_can_be_muted,
+    a_tap_is_judged_by_what_is_heard_even_between_frames,
+    the_sound_joins_the_spindle_where_it_is_each_time_that_it_starts,
 ]
 
 with open_tab() as browser_tab:

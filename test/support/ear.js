@@ -3,6 +3,9 @@ window.ear = {
   audio: null,
   onBlock: () => {},
 
+  // Seconds of delay for the browser to report on top of its own, as it would for headphones.
+  extraDelay: 0,
+
   async until(what, isDone) {
     const deadline = performance.now() + 60_000;
     while (!isDone()) {
@@ -33,9 +36,33 @@ window.ear = {
     await ear.frames(10);
     await ear.record(0.3);
   },
+
+  // Cuts sound every `period` seconds from `cut`, on the audio clock. This taps a key about `lateBy`
+  // seconds after the next one is heard, and returns just how late it was.
+  async tapLate(key, cut, period, lateBy) {
+    const heardAt = time => {
+      const { contextTime, performanceTime } = ear.audio.getOutputTimestamp();
+      return contextTime + (time - performanceTime) / 1000;
+    };
+    const next = cut + period * Math.ceil((heardAt(performance.now()) - cut) / period);
+    await ear.until("the cut", () => heardAt(performance.now()) >= next);
+
+    // No frame can be drawn during this wait, so the tap comes long after the last one.
+    while (heardAt(performance.now()) < next + lateBy);
+    const press = new KeyboardEvent("keydown", { key, bubbles: true });
+    const late = heardAt(press.timeStamp) - next;
+    document.querySelector("main").dispatchEvent(press);
+    return late;
+  },
 };
 
 {
+  const timestamp = AudioContext.prototype.getOutputTimestamp;
+  AudioContext.prototype.getOutputTimestamp = function () {
+    const stamp = timestamp.call(this);
+    return { ...stamp, contextTime: stamp.contextTime - ear.extraDelay };
+  };
+
   const connect = AudioNode.prototype.connect;
   AudioNode.prototype.connect = function (target, ...rest) {
     if (target instanceof AudioDestinationNode) {
