@@ -16,16 +16,48 @@ pub fn Ratio.new(a: Slices, b: Slices) -> Ratio {
 
 // The different counts, from least to most, with their common factor taken out.
 pub fn lowest_terms(counts: [Slices]) -> List<Int> {
-  var common = 0
-  for count in counts { common = common.gcd(count) }
+  claim every i in 1..result.size { result[i - 1] < result[i] }
+  claim every count in counts { result.has(count / common_factor(counts)) }
+  claim every term in result {
+    any count in counts { term == count / common_factor(counts) }
+  }
 
+  common = common_factor(counts)
   distinct(counts.map(count => count / common))
+}
+
+fn common_factor(counts: [Slices]) -> Int {
+  claim every count in counts { result > 0 and count % result == 0 }
+
+  // It's the greatest, since it includes every other.
+  claim every factor: Slices {
+    if every count in counts { count % factor == 0 } { result % factor == 0 }
+  }
+
+  var common = 0
+  for at, count in counts {
+    invariant 0 <= common <= cuts.most_slices
+    invariant every i in 0..at { common > 0 and counts[i] % common == 0 }
+    invariant every factor: Slices {
+      common % factor == 0 or any other in counts { other % factor != 0 }
+    }
+
+    common = common.gcd(count)
+  }
+
+  common
 }
 
 // Each number once, from least to most.
 pub fn distinct(numbers: [Int]) -> List<Int> {
+  claim every i in 1..result.size { result[i - 1] < result[i] }
+  claim every number: Int { result.has(number) == numbers.has(number) }
+
   var found = List<Int>()
-  for number in numbers.sorted() {
+  in_order = numbers.sorted()
+  for at, number in in_order {
+    invariant every i in 0..at { found.has(in_order[i]) }
+
     if found.last() != number { found.push(number) }
   }
 
