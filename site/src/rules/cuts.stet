@@ -38,6 +38,8 @@ pub fn nearest(position: Int, slices: Slices) -> Int {
     distance(position, result, slices) <= distance(position, other, slices)
   }
 
+  claim distance(position, result, slices) < distance(position, result + 1, slices)
+
   width = slice_width(slices)
   (position + width / 2).floor_div(width)
 }

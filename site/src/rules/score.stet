@@ -62,6 +62,8 @@ spec fn is_time_for(milliseconds: Int, ticks: Int, speed: F64) -> Bool {
 
 // A cut counts as missed only between two taps, so the player may stop to study the plate.
 pub fn marks(attempt: Attempt) -> List<Mark> {
+  claim every mark in result { is_fair(mark, attempt) }
+
   tapped = attempt.taps.map(tap => tap.cut)
   (some(earliest), some(latest)) = (tapped.min(), tapped.max()) else return []
   var found = List<Mark>()
@@ -75,12 +77,26 @@ pub fn marks(attempt: Attempt) -> List<Mark> {
 }
 
 fn marks_at(attempt: Attempt, cut: Int) -> List<Mark> {
+  claim every mark in result { is_fair(mark, attempt) }
+
   here = attempt.taps.filter(tap => tap.cut == cut)
   if here.is_empty() {
     return [Mark { verdict: :missed, cut, position: cuts.position_of(cut, attempt.slices) }]
   }
 
   here.map(tap => mark_of(tap, attempt.slices))
+}
+
+// The player is never blamed for missing a cut that she tapped, or shown a tap that she didn't
+// make.
+spec fn is_fair(mark: Mark, attempt: Attempt) -> Bool {
+  if mark.verdict == :missed {
+    return every tap in attempt.taps { tap.cut != mark.cut }
+  }
+
+  any tap in attempt.taps {
+    tap.cut == mark.cut and tap.position == mark.position and tap.is_credited == mark.is_credited()
+  }
 }
 
 // `error_ms` is the mean distance from a cut. In `lean_ms`, early and late taps cancel out.

@@ -36,3 +36,36 @@ test "a late tap, an extra tap and a missed cut each end a streak" {
   expect streak(tapped_at([0, 500, 510, 1000])) == Streak { current: 1, best: 2 }
   expect streak(tapped_at([0, 500, 1500])) == Streak { current: 1, best: 2 }
 }
+
+// Times are multiples of 20 ms, so that they often fall on a cut, a tie or the edge of "on time".
+type Gap = Int where -5 <= it <= 80
+
+test "the marks and the streak agree with a plain tally in milliseconds" (gaps: List<Gap>) {
+  times = List.filled_by(gaps.size, i => 20 * gaps[..i + 1].sum())
+  var judged = List<(Int, Verdict, Int)>(), run = List<Int>(), best = 0
+  for time in times {
+    cut = (time + 250).floor_div(500)
+    error = time - 500 * cut
+    verdict: Verdict = match error {
+      _ if judged.any(earlier => earlier.0 == cut) => :extra
+      -40..=40 => :on_time
+      41..=250 => :late
+      else => :early
+    }
+
+    judged.push((cut, verdict, error))
+    if verdict != :on_time or not run.has(cut - 1) { run.clear() }
+    if verdict == :on_time { run.push(cut) }
+    best = max(best, run.size)
+  }
+
+  tapped = judged.map(it => it.0)
+  latest = tapped.max() else 0
+  for cut in (tapped.min() else 0)..latest {
+    if not tapped.has(cut) { judged.push((cut, :missed, 0)) }
+  }
+
+  expect marks(tapped_at(times)).map(mark => (mark.cut, mark.verdict, mark.error_ms))
+    == judged.filter(it => it.0 > latest - 16).sorted_by(it => it.0)
+  expect streak(tapped_at(times)) == Streak { current: run.size, best }
+}

@@ -12,6 +12,11 @@ pub type Attempt { pub readonly slices: Slices, pub readonly taps: List<Tap> }
       cuts.distance(tap.position, tap.cut, @slices) <= cuts.distance(tap.position, other, @slices)
     }
   }
+  // A tap that's halfway between two cuts is matched to the later one.
+  claim every tap in @taps {
+    cuts.distance(tap.position, tap.cut, @slices)
+      < cuts.distance(tap.position, tap.cut + 1, @slices)
+  }
   // No cut is credited twice.
   claim every later in 0..@taps.size {
     every earlier in 0..later {
