@@ -9,6 +9,11 @@ import ./practice
 pub var batch = pancakes.batch_of(recipes.parse(router.query("slices") else "") else [3, 4])
 pub live counts: List<Slices> = @batch.map(it => it.slices)
 
+// Taps are always matched to the cuts of a pancake that's on the spindle, as it's cut now.
+tested claim if practice.session is some(session) {
+  find(session.topping)?.slices == session.attempt.slices
+}
+
 pub fn find(topping: Topping) -> Pancake? { @batch.first_where(it => it.topping == topping) }
 
 pub fn start_over(new_counts: [Slices]) {
