@@ -61,3 +61,11 @@ test "the picture eases toward a sound that's close, and jumps to one that's far
   spindle.align(Reading { position: cuts.to_ticks(7.0), time: 30.0 })
   expect cuts.to_turns(spindle.position).is_near(6.97, 1e-6)
 }
+
+test "the picture goes back in the same way to a sound that's behind it" {
+  var spindle = Spindle(1.0)
+  spindle.align(Reading { position: 0, time: 90.0 })
+  expect cuts.to_turns(spindle.position).is_near(-0.009, 1e-6)
+  spindle.align(Reading { position: 0, time: 120.0 })
+  expect cuts.to_turns(spindle.position).is_near(-0.12, 1e-6)
+}

@@ -14,6 +14,9 @@ const rounding_slack = 1e-6
 pub type Zone = still | beat | purr | pitch
 
 pub fn zone(rate: F64) -> Zone {
+  claim if 0.0 < rate <= 8.0 { result == :beat }
+  claim if result == :beat { 0.0 < rate < 8.001 }
+
   if rate <= 0.0 { return :still }
   if rate <= fastest_beat + rounding_slack { return :beat }
   if rate < lowest_pitch { :purr } else { :pitch }
@@ -36,7 +39,12 @@ pub fn describe(rate: F64) -> Text {
 }
 
 // The busiest pancake plays 120 beats a minute, unless a turn would then take under two seconds.
-pub fn beat_speed(counts: [Slices]) -> F64 { min(0.5, 2.0 / F64(counts.max() else 1)) }
+pub fn beat_speed(counts: [Slices]) -> F64 {
+  // Any of the pancakes can then be tapped.
+  claim every count in counts { zone(result * F64(count)) == :beat }
+
+  min(0.5, 2.0 / F64(counts.max() else 1))
+}
 
 // The lowest pancake sings middle C, or the C below if it has just one slice.
 pub fn chord_speed(counts: [Slices]) -> F64 { middle_c / F64(max(2, counts.min() else 1)) }

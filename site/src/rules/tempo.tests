@@ -15,3 +15,8 @@ test "any pancake can be slowed to a beat and spun up to a C" (slices: Slices) {
   expect describe(chord_speed([slices]) * F64(slices)) is "C3 · 131 Hz" | "C4 · 262 Hz"
   expect spindle.pace_for(chord_speed([slices])) <= spindle.top_pace
 }
+
+test "the busiest pancake sets a beat's speed, and the lowest a chord's, wherever they stand" {
+  expect describe(beat_speed([5, 16, 4, 6]) * 16.0) == "120 bpm"
+  expect describe(chord_speed([5, 16, 4, 6]) * 4.0) == "C4 · 262 Hz"
+}

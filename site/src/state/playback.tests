@@ -15,6 +15,15 @@ test "the speaker plays just the pancakes that are held" {
   expect sounding() == [3]
 }
 
+test "a pointer starts the sound as it goes down, for a mouse, and as it lifts, for a finger" {
+  tab = open_tab("/")
+  tab.hover("Blueberry fork")
+  tab.pointer_down()
+  expect sounding() == [3] and Speaker.wake.calls.size == 1
+  tab.pointer_up()
+  expect sounding().is_empty() and Speaker.wake.calls.size == 2
+}
+
 test "there's a voice for every topping" { expect Topping.all.size == synth.voice_count }
 
 test "the sound can be muted and brought back" {

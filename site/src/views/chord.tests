@@ -27,6 +27,21 @@ test "the panel names every pair, or just the held ones once there are two" {
   expect tab.texts(css(".intervals li")) == ["4:6 = 2:3 perfect fifth"]
 }
 
+test "five pancakes make ten intervals, each in its own lowest terms" {
+  expect open_tab("/?slices=16-6-12-9-6").texts(css(".intervals li")) == [
+    "6:6 = 1:1 unison",
+    "6:9 = 2:3 perfect fifth",
+    "6:12 = 1:2 octave",
+    "6:16 = 3:8 octave + perfect fourth",
+    "6:9 = 2:3 perfect fifth",
+    "6:12 = 1:2 octave",
+    "6:16 = 3:8 octave + perfect fourth",
+    "9:12 = 3:4 perfect fourth",
+    "9:16 Pythagorean minor seventh",
+    "12:16 = 3:4 perfect fourth",
+  ]
+}
+
 test "one pancake makes no interval" {
   tab = open_tab("/")
   tab.click("Remove Blueberry")
