@@ -18,7 +18,11 @@ pub fn slice_width(slices: Slices) -> Int {
 }
 
 // Cuts are numbered as they reach the fork, and the numbers go on rising from turn to turn.
-pub fn position_of(cut: Int, slices: Slices) -> Int { cut * slice_width(slices) }
+pub fn position_of(cut: Int, slices: Slices) -> Int {
+  claim result * slices == cut * ticks_per_turn
+
+  cut * slice_width(slices)
+}
 
 // The first cut that's at this position or after it.
 pub fn next_cut(position: Int, slices: Slices) -> Int {
