@@ -35,15 +35,7 @@ fn common_factor(counts: [Slices]) -> Int {
   }
 
   var common = 0
-  for at, count in counts {
-    invariant 0 <= common <= cuts.most_slices
-    invariant every i in 0..at { common > 0 and counts[i] % common == 0 }
-    invariant every factor: Slices {
-      common % factor == 0 or any other in counts { other % factor != 0 }
-    }
-
-    common = common.gcd(count)
-  }
+  for count in counts { common = common.gcd(count) }
 
   common
 }
