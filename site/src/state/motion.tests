@@ -73,3 +73,16 @@ test "a sweep leaves a chosen fork alone, and Stop or the slider cuts it short" 
   wait(500ms)
   expect rates(tab) == ["463 bpm", "10 a second"]
 }
+
+test "a spindle that's braked to a stop is at rest, and takes no taps, while the crank is held" {
+  set_time_limit(120s)
+  tab = open_tab("/")
+  tab.click("Tap Strawberry")
+  wind(tab, 0)
+  tab.set_frame_rate(2)
+  wait(8s)
+  tab.press("s")
+  expect (rates(tab), tab.texts(css("#report h2")))
+    == (["at rest", "at rest"], ["Crank it to carry on"])
+  expect tab.count(css(".mark")) == 0 and last_orders().speed == 0.0
+}
