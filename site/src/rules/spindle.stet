@@ -18,6 +18,10 @@ const flywheel_seconds = 0.8
 // A flywheel that's let go below this pace comes to rest.
 const least_pace = 0.03
 
+// A brake only ever nears zero, so any speed under this one is a standstill. It's the slider's
+// first step.
+const least_speed = 0.01
+
 const small_gap_seconds = 0.1
 
 pub fn speed_at(pace: F64) -> F64 { (gearing * pace).sinh() / gearing }
@@ -38,7 +42,12 @@ pub type Spindle {
 
 pub fn Spindle.new(speed: F64) -> Spindle { Spindle { pace: pace_for(speed) } }
 
-pub fn Spindle.speed(self) -> F64 { speed_at(@pace) }
+pub fn Spindle.speed(self) -> F64 {
+  claim result == 0.0 or result >= 0.01
+
+  geared = speed_at(@pace)
+  if geared >= least_speed { geared } else { 0.0 }
+}
 
 // A tap comes between two frames, so it can't use the position that was last drawn.
 pub fn Spindle.position_at(self, time: F64) -> Int {

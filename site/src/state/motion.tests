@@ -86,3 +86,9 @@ test "a spindle that's braked to a stop is at rest, and takes no taps, while the
     == (["at rest", "at rest"], ["Crank it to carry on"])
   expect tab.count(css(".mark")) == 0 and last_orders().speed == 0.0
 }
+
+test "the slider's first step turns the spindle" {
+  tab = open_tab("/?slices=1-16")
+  tab.type("Speed", "0.01")
+  expect rates(tab) == ["1 bpm", "10 bpm"]
+}
