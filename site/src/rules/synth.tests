@@ -159,3 +159,11 @@ test "the spindle keeps its speed at any device's sample rate" {
   // A sample is a whole number of ticks, which costs a slow spindle up to a twentieth of a percent.
   expect (10.0 * cuts.to_turns(synth.position) / speed).is_near(1.0, 0.0006)
 }
+
+test "a synth that joins a muted chord is silent from its first block" {
+  var synth = Synth(rate, 0, 0.0)
+  synth.jump_to(0, Orders { ..held([4, 5, 6], 65.0), is_muted: true })
+  var block = List.filled(320, F32(0.0))
+  synth.fill(edit block)
+  expect peak(block.map(sample => F64(sample))) == 0.0
+}
