@@ -42,7 +42,7 @@ pub fn Synth.new(sample_rate: F64, position: Int, speed: F64) -> Synth {
 
 // Joins a spindle that has been turning in silence, without sounding what happened meanwhile.
 pub fn Synth.jump_to(edit self, position: Int, orders: Orders) {
-  claim @position == position and play_as_ordered(@voices, orders)
+  claim @position == position and @follows(orders)
   claim every i, voice in @voices { voice.drum.clicks == (old @voices)[i].drum.clicks }
 
   @position = position
@@ -51,7 +51,7 @@ pub fn Synth.jump_to(edit self, position: Int, orders: Orders) {
 }
 
 pub fn Synth.obey(edit self, orders: Orders) {
-  claim @position == old @position and play_as_ordered(@voices, orders)
+  claim @position == old @position and @follows(orders)
 
   // Only a new tap makes a click. Wiping the plate, which lowers the count, doesn't.
   claim every i, was in old @voices {
@@ -119,8 +119,9 @@ fn Synth.mix(edit self) -> (F64, F64) {
   if @is_muted { (0.0, 0.0) } else { (left.tanh(), right.tanh()) }
 }
 
-spec fn play_as_ordered(voices: [Voice], orders: Orders) -> Bool {
-  every i, voice in voices {
+spec fn Synth.follows(self, orders: Orders) -> Bool {
+  if @is_muted != orders.is_muted or not identical(@wanted_speed, orders.speed) { return false }
+  every i, voice in @voices {
     if i < orders.parts.size { voice.part == orders.parts[i] } else { not voice.part.is_held }
   }
 }
