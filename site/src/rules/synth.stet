@@ -48,6 +48,8 @@ pub fn Synth.jump_to(edit self, position: Int, orders: Orders) {
   @position = position
   @speed = orders.speed
   for i, edit voice in @voices { voice.part = orders.parts.get(i) else Part {} }
+
+  @obey(orders)
 }
 
 pub fn Synth.obey(edit self, orders: Orders) {
