@@ -37,3 +37,10 @@ test "a key that's let go while the help is open doesn't leave its fork stuck" {
   tab.click("Back to breakfast")
   expect forks_down(tab) == "" and tab.count(role(:dialog)) == 0
 }
+
+test "holding M mutes the page, and leaves it muted" {
+  tab = open_tab("/")
+  tab.key_down("m")
+  tab.key_repeat("m")
+  expect last_orders().is_muted
+}
