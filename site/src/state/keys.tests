@@ -44,3 +44,16 @@ test "holding M mutes the page, and leaves it muted" {
   tab.key_repeat("m")
   expect last_orders().is_muted
 }
+
+test "a shortcut that's held acts just once, unless it's an arrow" {
+  key = commands[each(0..commands.size)].keys
+  tab = open_tab("/")
+  tab.key_down(key)
+
+  // A recipe resets the speed and the pins, so that a second go would show.
+  if key != "?" { tab.click("Minor 10:12:15") }
+  before = last_orders()
+  tab.key_repeat(key)
+  wait(50ms)
+  expect (last_orders() != before) == (key is "left" | "right")
+}
