@@ -42,7 +42,8 @@ fn run(shortcut: Shortcut) {
 }
 
 pub fn key_down(event: KeyEvent) {
-  if @listener.press(event, commands) is some(shortcut) { run(shortcut) } else { work_fork(event) }
+  shortcut = @listener.press(event, commands) else return work_fork(event)
+  if not event.repeat or shortcut is :faster | :slower { run(shortcut) }
 }
 
 fn work_fork(event: KeyEvent) {
