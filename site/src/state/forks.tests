@@ -88,3 +88,13 @@ test "a held fork sparks at its own cuts, and no other's" {
   expect tab.attribute(css("#station-strawberry .spark"), "opacity") == "0.33"
   expect tab.attribute(css("#station-blueberry .spark"), "opacity") == "0.00"
 }
+
+test "letting go of Command lifts the keys' forks, but not the pointer's" {
+  tab = open_tab("/")
+  tab.hover("Blueberry fork")
+  tab.pointer_down()
+  tab.key_down("s")
+  tab.key_down("meta")
+  tab.key_up("meta")
+  expect forks_down(tab) == "A"
+}
