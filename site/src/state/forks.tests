@@ -98,3 +98,15 @@ test "letting go of Command lifts the keys' forks, but not the pointer's" {
   tab.key_up("meta")
   expect forks_down(tab) == "A"
 }
+
+test "no key lifts a fork that the pointer holds" {
+  set_time_limit(120s)
+  tab = open_tab("/")
+  tab.hover("Blueberry fork")
+  tab.pointer_down()
+  for key in "a s b c m x left right space enter escape tab shift ctrl alt meta".split(' ') {
+    tab.key_down(key)
+    tab.key_up(key)
+    expect (key, forks_down(tab)) == (key, "A")
+  }
+}
