@@ -17,7 +17,7 @@ pub fn press(grip: Grip, topping: Topping) { @grips[grip] = topping }
 
 pub fn release(grip: Grip) { _ = @grips.swap_remove(grip) }
 
-pub fn release_all() { @grips = Map() }
+pub fn release_keys() { @grips.retain((grip, _) => grip is :pointer(_)) }
 
 pub fn set_pinned(topping: Topping, is_on: Bool) {
   if is_on { @pinned.add(topping) } else { @pinned.swap_remove(topping) }
@@ -34,6 +34,6 @@ pub fn put_away(topping: Topping) {
 task release_on_leaving {
   loop {
     await Window.wait_for(["blur", "visibilitychange"])
-    release_all()
+    @grips = Map()
   }
 }

@@ -61,7 +61,7 @@ pub fn hold(event: KeyEvent, topping: Topping) {
 
 pub fn key_up(event: KeyEvent) {
   // A Mac doesn't report the keys that are let go while Command is down.
-  if event.key == "Meta" { forks.release_all() } else { forks.release(:keyboard(event.code)) }
+  if event.key == "Meta" { forks.release_keys() } else { forks.release(:keyboard(event.code)) }
 }
 
 // A keyboard that doesn't type Latin letters goes by where its keys are.
