@@ -30,3 +30,12 @@ test "a phone isn't told to press a key" {
   tab.visit("/")
   expect tab.texts(css(".coach")) == ["Sound on! Pin a fork down, and it clicks at every cut."]
 }
+
+test "the coach doesn't call a fifth a major chord" {
+  tab = open_tab("/?slices=4-5-6")
+  tab.type("Speed", "2")
+  tab.key_down("a")
+  tab.key_down("d")
+  expect tab.texts(css("#chord h2")) == ["Perfect fifth"]
+  expect tab.has_text(css(".coach"), "Try Major")
+}
