@@ -39,3 +39,26 @@ test "the coach doesn't call a fifth a major chord" {
   expect tab.texts(css("#chord h2")) == ["Perfect fifth"]
   expect tab.has_text(css(".coach"), "Try Major")
 }
+
+test "with two forks down, a silent pancake changes nothing that's said about the sound" {
+  set_time_limit(120s)
+  pace = each("0.4", "1", "1.5", "2")
+  var said = List<List<Text>>()
+  for silent in ["", "-1", "-5", "-16"] {
+    tab = open_tab("/?slices=4-6{silent}")
+    tab.type("Speed", pace)
+    tab.press("shift+a")
+    tab.press("shift+s")
+    said.push(tab.texts(css(".coach, #chord hgroup, #chord .intervals, #chord .aside")))
+    expect said.last() == said.first()
+    tab.close()
+  }
+}
+
+test "only four, five and six slices are said to click four, five and six times a turn" {
+  counts = each("6-4-5", "4-5-6-6", "8-10-12", "4-5-6-7")
+  tab = open_tab("/?slices={counts}")
+  tab.press("c")
+  tab.type("Speed", "2")
+  expect tab.has_text(css(".coach"), "Four, five and six") == (counts is "6-4-5" | "4-5-6-6")
+}
