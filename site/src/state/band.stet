@@ -1,4 +1,4 @@
-// Commands that involve the plates, the forks and the spindle together.
+// What involves the plates, the forks and the spindle together.
 import ../rules/cuts { Slices }
 import ../rules/pancakes { Pancake }
 import ../rules/tempo
@@ -7,8 +7,15 @@ import ./motion
 import ./plates
 import ./practice
 
-// How the slowest pancake sounds.
-pub live zone = tempo.zone(motion.rate(plates.counts.min() else 1))
+pub live held = plates.batch.filter(it => forks.is_down(it.topping))
+
+// The pancakes that the page speaks of, lowest first. One fork makes no interval, so until two are
+// down it's all of them.
+pub live chord = (if @held.size >= 2 { @held } else { plates.batch }).sorted_by(it => it.slices)
+pub live chord_counts: List<Slices> = @chord.map(it => it.slices)
+
+// How the slowest of them sounds.
+pub live zone = tempo.zone(motion.rate(@chord_counts.min() else 1))
 
 // A chord gives way to a chord on the same bottom note, so that the two can be compared.
 pub fn serve(counts: [Slices]) {

@@ -5,8 +5,6 @@ import ../state/forks
 import ../state/plates
 import ../state/practice
 
-live forks_down = plates.batch.count(it => forks.is_down(it.topping))
-
 live idle_letter: Text? =
   plates.batch.first_where(it => not forks.is_down(it.topping))?.topping.letter
 
@@ -25,7 +23,7 @@ fn hint(has_keys: Bool) -> Text {
   }
 
   // On a touch screen the sound can't start until a finger has lifted, so a pin comes first.
-  if @idle_letter is some(letter) and @forks_down == 0 {
+  if @idle_letter is some(letter) and band.held.size == 0 {
     if not has_keys {
       return "Sound on! Pin a fork down, and it clicks at every cut."
     }
@@ -33,7 +31,7 @@ fn hint(has_keys: Bool) -> Text {
     return "Sound on! Hold the {letter} key to press its fork down. It clicks at every cut."
   }
 
-  if @idle_letter is some(letter) and @forks_down == 1 {
+  if @idle_letter is some(letter) and band.held.size == 1 {
     return "Hold {if has_keys { letter } else { "another pancake" }} as well. They all meet on the syrup line."
   }
 
@@ -46,7 +44,7 @@ fn speed_hint() -> Str {
   }
 
   if band.zone == :purr { return "Too fast to count, too slow to sing. Keep cranking!" }
-  if ratios.lowest_terms(plates.counts) == [4, 5, 6] {
+  if ratios.distinct(band.chord_counts.map(count => Int(count))) == [4, 5, 6] {
     return "Four, five and six clicks a turn: that’s all that a major chord is."
   }
 
