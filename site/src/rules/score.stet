@@ -24,10 +24,7 @@ pub fn Mark.is_credited(self) -> Bool { @verdict is :on_time | :early | :late }
 pub fn mark_of(tap: Tap, slices: cuts.Slices) -> Mark {
   claim result.cut == tap.cut and result.position == tap.position
   claim result.is_credited() == tap.is_credited and result.verdict != :missed
-  claim if tap.is_credited {
-    (result.verdict == :early) == (result.error_ms < -40)
-      and (result.verdict == :late) == (result.error_ms > 40)
-  }
+  claim if tap.is_credited { verdict_suits_error(result) }
 
   // The error is the time from the cut to the tap, at the speed that the spindle had then.
   spec ticks_late = tap.position - cuts.position_of(tap.cut, slices)
@@ -45,6 +42,11 @@ pub fn mark_of(tap: Tap, slices: cuts.Slices) -> Mark {
   }
 
   Mark { verdict, cut: tap.cut, position: tap.position, error_ms }
+}
+
+spec fn verdict_suits_error(mark: Mark) -> Bool {
+  (mark.verdict == :early) == (mark.error_ms < -40)
+    and (mark.verdict == :late) == (mark.error_ms > 40)
 }
 
 fn milliseconds_for(ticks: Int, speed: F64) -> Int {
@@ -87,15 +89,20 @@ fn marks_at(attempt: Attempt, cut: Int) -> List<Mark> {
   here.map(tap => mark_of(tap, attempt.slices))
 }
 
-// The player is never blamed for missing a cut that she tapped, or shown a tap that she didn't
-// make.
+// The player is never blamed for missing a cut that she tapped, or shown a tap or an error that she
+// didn't make.
 spec fn is_fair(mark: Mark, attempt: Attempt) -> Bool {
+  cut_position = cuts.position_of(mark.cut, attempt.slices)
   if mark.verdict == :missed {
-    return every tap in attempt.taps { tap.cut != mark.cut }
+    return mark.position == cut_position and every tap in attempt.taps { tap.cut != mark.cut }
   }
 
+  if mark.is_credited() and not verdict_suits_error(mark) { return false }
   any tap in attempt.taps {
-    tap.cut == mark.cut and tap.position == mark.position and tap.is_credited == mark.is_credited()
+    tap.cut == mark.cut
+      and tap.position == mark.position
+      and tap.is_credited == mark.is_credited()
+      and is_time_for(mark.error_ms, tap.position - cut_position, tap.speed)
   }
 }
 

@@ -26,7 +26,11 @@ pub type Attempt { pub readonly slices: Slices, pub readonly taps: List<Tap> }
     }
   }
 
-pub fn Attempt.new(slices: Slices) -> Attempt { Attempt { slices, taps: [] } }
+pub fn Attempt.new(slices: Slices) -> Attempt {
+  claim result.slices == slices and result.taps.is_empty()
+
+  Attempt { slices, taps: [] }
+}
 
 // A second tap at a cut stays matched to it. Moving it to a free neighbor would steal the credit
 // for a cut that the player is still about to tap.
