@@ -61,7 +61,7 @@ pub fn to_ticks(turns: F64) -> Int {
 
 // Wherever a turn begins, one cut passes in it for each slice.
 pub proof fn one_cut_per_slice_per_turn(from: Int, to: Int, slices: Slices) {
-  require to == from + ticks_per_turn
+  require from <= Int.max_value() - ticks_per_turn, to == from + ticks_per_turn
   claim passed(from, to, slices) == slices
 }
 
