@@ -13,16 +13,21 @@ fn take_over_strawberry() -> BrowserTab {
   tab
 }
 
-fn tap_after(tab: BrowserTab, gaps_ms: [Int]) {
+fn tap_after(tab: BrowserTab, gaps_ms: [Int], key: Str = "s") {
   for gap in gaps_ms {
     wait(Duration.from_ms(gap))
-    tab.press("s")
+    tab.press(key)
   }
 }
 
 fn headline(tab: BrowserTab) -> Text { tab.texts(css("#report h2")).join("") }
 
 fn mark_count(tab: BrowserTab) -> Int { tab.count(css("#report .mark")) }
+
+// The counts that aren't 0.
+fn tally(tab: BrowserTab) -> List<Text> {
+  tab.texts(css(".tally li")).filter(count => not count.ends_with(" 0"))
+}
 
 test "the other parts play on, and the player's sounds only when she taps" {
   tab = take_over_strawberry()
@@ -222,4 +227,40 @@ test "every way of tapping is timed from its own press" {
   }
 
   expect headlines == [50, 60, 70, 80, 90, 100].map(error => "{error} ms late")
+}
+
+test "a pause to read the plate isn't marked as missed" {
+  tab = take_over_strawberry()
+  tab.set_frame_rate(4)
+  tap_after(tab, [500, 500, 500, 500])
+  wait(9900ms)
+  expect mark_count(tab) == 4 and tally(tab) == ["On time 4"]
+  tap_after(tab, [100])
+  expect mark_count(tab) == 1 and tally(tab) == ["On time 1"]
+  expect tab.is_visible("Streak: 1. Best: 4.")
+
+  // The speaker clicks as this count rises, so a rest mustn't reset it.
+  expect last_orders().parts[1].taps == 5
+}
+
+test "a rest is at least a whole turn's cuts, and at least two" {
+  (slices, gaps, expected) = each(
+    ("3-4", [500, 2000], "On time 2, Missed 3"),
+    ("3-4", [500, 2500], "On time 1"),
+    ("1", [2000, 4000], "On time 2, Missed 1"),
+    ("1", [2000, 6000], "On time 1"),
+  )
+
+  tab = open_tab("/?slices={slices}")
+  tab.set_frame_rate(4)
+  tab.click(if slices == "1" { "Tap Blueberry" } else { "Tap Strawberry" })
+  tap_after(tab, gaps, key: if slices == "1" { "a" } else { "s" })
+  expect tally(tab).join(", ") == expected
+}
+
+test "the advice starts afresh after a rest" {
+  tab = take_over_strawberry()
+  tab.set_frame_rate(4)
+  tap_after(tab, [400, 2610])
+  expect tab.texts(css("#advice")) == ["In the last 4 turns, you were 10 ms off on average."]
 }
