@@ -66,6 +66,11 @@ spec fn is_time_for(milliseconds: Int, ticks: Int, speed: F64) -> Bool {
 pub fn marks(attempt: Attempt) -> List<Mark> {
   claim every mark in result { is_fair(mark, attempt) }
 
+  // No cut in a rest is marked missed, and nor is one before the first tap or after the last.
+  claim every mark in result {
+    mark.verdict != :missed or is_in_short_gap(mark.cut, attempt)
+  }
+
   tapped = attempt.taps.map(tap => tap.cut)
   (some(earliest), some(latest)) = (tapped.min(), tapped.max()) else return []
   var found = List<Mark>()
@@ -103,6 +108,16 @@ spec fn is_fair(mark: Mark, attempt: Attempt) -> Bool {
       and tap.position == mark.position
       and tap.is_credited == mark.is_credited()
       and is_time_for(mark.error_ms, tap.position - cut_position, tap.speed)
+  }
+}
+
+// It's between two taps that skip just one cut, or less than a whole turn's.
+spec fn is_in_short_gap(cut: Int, attempt: Attempt) -> Bool {
+  any earlier in attempt.taps {
+    any later in attempt.taps {
+      skipped = later.cut - earlier.cut - 1
+      earlier.cut < cut < later.cut and (skipped == 1 or skipped < attempt.slices)
+    }
   }
 }
 

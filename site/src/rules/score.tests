@@ -1,7 +1,9 @@
-// Four slices at half a turn a second, so there's a cut every 500 ms.
-fn tapped_at(times_ms: [Int]) -> Attempt {
-  var attempt = Attempt(4)
-  for time in times_ms { attempt.tap(time * cuts.ticks_per_turn / 2000, 0.5) }
+// The spindle turns at whatever speed passes a cut every 500 ms.
+fn tapped_at(times_ms: [Int], slices: cuts.Slices = 4) -> Attempt {
+  var attempt = Attempt(slices)
+  for time in times_ms {
+    attempt.tap(time * cuts.slice_width(slices) / 500, 2.0 / F64(slices))
+  }
 
   attempt
 }
@@ -17,6 +19,17 @@ test "each tap is judged by how many milliseconds it is from its cut" {
 test "cuts before the first tap aren't missed" {
   expect marks(tapped_at([3000])).map(mark => mark.cut) == [6]
   expect marks(tapped_at([])).is_empty()
+}
+
+test "a gap of any length is either missed or a rest, on any pancake" {
+  for slices in 1..=cuts.most_slices {
+    for skipped in 0..=5 * slices {
+      found = marks(tapped_at([0, 500 * (skipped + 1)], slices: slices)).map(mark => mark.verdict)
+      is_rest = skipped >= slices and skipped >= 2
+      before = if is_rest { [] } else { [Verdict.on_time] + List.filled(skipped, Verdict.missed) }
+      expect (slices, skipped, found) == (slices, skipped, before + [Verdict.on_time])
+    }
+  }
 }
 
 test "only the last four turns are shown" {
@@ -38,7 +51,8 @@ test "a late tap, an extra tap and a missed cut each end a streak" {
 }
 
 // Times are multiples of 20 ms, so that they often fall on a cut, a tie or the edge of "on time".
-type Gap = Int where -5 <= it <= 80
+// The longest gaps are rests.
+type Gap = Int where -5 <= it <= 140
 
 test "the marks and the streak agree with a plain tally in milliseconds" (gaps: List<Gap>) {
   times = List.filled_by(gaps.size, i => 20 * gaps[..i + 1].sum())
@@ -61,8 +75,11 @@ test "the marks and the streak agree with a plain tally in milliseconds" (gaps: 
 
   tapped = judged.map(it => it.0)
   latest = tapped.max() else 0
-  for cut in (tapped.min() else 0)..latest {
-    if not tapped.has(cut) { judged.push((cut, :missed, 0)) }
+  var skipped = 0
+  for cut in (tapped.min() else 0)..=latest {
+    if tapped.has(cut) and skipped >= 4 { judged.retain(it => it.0 >= cut) }
+    skipped = if tapped.has(cut) { 0 } else { skipped + 1 }
+    if cut < latest and not tapped.has(cut) { judged.push((cut, :missed, 0)) }
   }
 
   expect marks(tapped_at(times)).map(mark => (mark.cut, mark.verdict, mark.error_ms))
