@@ -62,7 +62,8 @@ spec fn is_time_for(milliseconds: Int, ticks: Int, speed: F64) -> Bool {
   not is_covered or (F64(milliseconds) - F64(ticks) / 720_720.0 / speed).abs() <= 0.501
 }
 
-// A cut counts as missed only between two taps, so the player may stop to study the plate.
+// A cut counts as missed only between two taps, so the player may stop to study the plate. If she
+// stops for long enough it's a rest, and the marks start afresh from the tap that ends it.
 pub fn marks(attempt: Attempt) -> List<Mark> {
   claim every mark in result { is_fair(mark, attempt) }
 
@@ -71,8 +72,8 @@ pub fn marks(attempt: Attempt) -> List<Mark> {
     mark.verdict != :missed or is_in_short_gap(mark.cut, attempt)
   }
 
-  tapped = attempt.taps.map(tap => tap.cut)
-  (some(earliest), some(latest)) = (tapped.min(), tapped.max()) else return []
+  latest = attempt.taps.map(tap => tap.cut).max() else return []
+  earliest = first_since_rest(attempt, latest)
   var found = List<Mark>()
   for cut in max(earliest, latest - turns_shown * attempt.slices + 1)..=latest {
     for mark in marks_at(attempt, cut) {
@@ -83,8 +84,28 @@ pub fn marks(attempt: Attempt) -> List<Mark> {
   found
 }
 
+// The first cut that was tapped with no rest between it and `latest`.
+fn first_since_rest(attempt: Attempt, latest: Int) -> Int {
+  proved require is_tapped(latest, attempt)
+  claim every cut in result..=latest { is_tapped(cut, attempt) or is_in_short_gap(cut, attempt) }
+
+  shortest_rest = max(attempt.slices, 2)
+  var first = latest
+  for tap in reverse attempt.taps.sorted_by(it => it.cut) {
+    invariant is_tapped(first, attempt)
+    invariant every cut in first..=latest {
+      is_tapped(cut, attempt) or is_in_short_gap(cut, attempt)
+    }
+
+    if first - tap.cut - 1 >= shortest_rest { break }
+    first = tap.cut
+  }
+
+  first
+}
+
 fn marks_at(attempt: Attempt, cut: Int) -> List<Mark> {
-  claim every mark in result { is_fair(mark, attempt) }
+  claim every mark in result { mark.cut == cut and is_fair(mark, attempt) }
 
   here = attempt.taps.filter(tap => tap.cut == cut)
   if here.is_empty() {
@@ -109,6 +130,10 @@ spec fn is_fair(mark: Mark, attempt: Attempt) -> Bool {
       and tap.is_credited == mark.is_credited()
       and is_time_for(mark.error_ms, tap.position - cut_position, tap.speed)
   }
+}
+
+spec fn is_tapped(cut: Int, attempt: Attempt) -> Bool {
+  any tap in attempt.taps { tap.cut == cut }
 }
 
 // It's between two taps that skip just one cut, or less than a whole turn's.
