@@ -264,3 +264,30 @@ test "the advice starts afresh after a rest" {
   tap_after(tab, [400, 2610])
   expect tab.texts(css("#advice")) == ["In the last 4 turns, you were 10 ms off on average."]
 }
+
+test "a stray tap doesn't rob the accurate one" {
+  tab = take_over_strawberry()
+  tab.set_frame_rate(4)
+  var headlines = List<Text>()
+  for gap in [500, 300, 200, 500] {
+    tap_after(tab, [gap])
+    headlines.push(headline(tab))
+    expect last_orders().parts[1].taps == headlines.size
+  }
+
+  expect headlines == ["On time", "200 ms early", "On time", "On time"]
+  expect tally(tab) == ["On time 3", "Extra 1"]
+  expect tab.texts(css("#advice, #streak"))
+    == ["In the last 4 turns, you were 0 ms off on average.", "Streak: 2. Best: 2."]
+
+  // The tap at 800 ms was 0.4 of the way round, which is 144 degrees.
+  expect tab.attribute(css("#report .extra > .spot"), "transform") == "translate(61.7 84.9)"
+}
+
+test "of two taps that are as far from their cut, the first is credited" {
+  tab = take_over_strawberry()
+  tap_after(tab, [900])
+  expect headline(tab) == "100 ms early"
+  tap_after(tab, [200])
+  expect headline(tab) == "That cut was already tapped" and tally(tab) == ["Early 1", "Extra 1"]
+}
