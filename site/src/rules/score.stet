@@ -21,45 +21,28 @@ pub data Mark { verdict: Verdict, cut: Int, position: Int, error_ms: Int = 0, ag
 
 pub fn Mark.is_credited(self) -> Bool { @verdict is :on_time | :early | :late }
 
-pub fn mark_of(tap: Tap, slices: cuts.Slices) -> Mark {
+pub fn mark_of(tap: Tap) -> Mark {
   claim result.cut == tap.cut and result.position == tap.position
+  claim result.error_ms == tap.error_ms
   claim result.is_credited() == tap.is_credited and result.verdict != :missed
   claim if tap.is_credited { verdict_suits_error(result) }
 
-  // The error is the time from the cut to the tap, at the speed that the spindle had then.
-  spec ticks_late = tap.position - cuts.position_of(tap.cut, slices)
-  claim is_time_for(result.error_ms, ticks_late, tap.speed)
-
-  error_ms = milliseconds_for(tap.position - cuts.position_of(tap.cut, slices), tap.speed)
   verdict: Verdict = if not tap.is_credited {
     :extra
-  } else if error_ms < -tolerance_ms {
+  } else if tap.error_ms < -tolerance_ms {
     :early
-  } else if error_ms > tolerance_ms {
+  } else if tap.error_ms > tolerance_ms {
     :late
   } else {
     :on_time
   }
 
-  Mark { verdict, cut: tap.cut, position: tap.position, error_ms }
+  Mark { verdict, cut: tap.cut, position: tap.position, error_ms: tap.error_ms }
 }
 
 spec fn verdict_suits_error(mark: Mark) -> Bool {
   (mark.verdict == :early) == (mark.error_ms < -40)
     and (mark.verdict == :late) == (mark.error_ms > 40)
-}
-
-fn milliseconds_for(ticks: Int, speed: F64) -> Int {
-  claim is_time_for(result, ticks, speed)
-
-  (cuts.to_turns(ticks) / speed * 1000.0).round().to_int_clamped()
-}
-
-// To the nearest millisecond. A spindle that's all but stopped is left out, as its times have no
-// bound.
-spec fn is_time_for(milliseconds: Int, ticks: Int, speed: F64) -> Bool {
-  is_covered = 0.001 <= speed <= 10.0 and -cuts.ticks_per_turn <= ticks <= cuts.ticks_per_turn
-  not is_covered or (F64(milliseconds) - F64(ticks) / 720_720.0 / speed).abs() <= 0.501
 }
 
 // A cut counts as missed only between two taps, so the player may stop to study the plate. If she
@@ -112,7 +95,7 @@ fn marks_at(attempt: Attempt, cut: Int) -> List<Mark> {
     return [Mark { verdict: :missed, cut, position: cuts.position_of(cut, attempt.slices) }]
   }
 
-  here.map(tap => mark_of(tap, attempt.slices))
+  here.map(tap => mark_of(tap))
 }
 
 // The player is never blamed for missing a cut that she tapped, or shown a tap or an error that she
@@ -128,7 +111,7 @@ spec fn is_fair(mark: Mark, attempt: Attempt) -> Bool {
     tap.cut == mark.cut
       and tap.position == mark.position
       and tap.is_credited == mark.is_credited()
-      and is_time_for(mark.error_ms, tap.position - cut_position, tap.speed)
+      and taps.is_time_for(mark.error_ms, tap.position - cut_position, tap.speed)
   }
 }
 
@@ -166,7 +149,7 @@ pub fn streak(attempt: Attempt) -> Streak {
   var previous_cut: Int? = none
   for tap in attempt.taps {
     if previous_cut != tap.cut - 1 { found.current = 0 }
-    is_on_time = mark_of(tap, attempt.slices).verdict == :on_time
+    is_on_time = mark_of(tap).verdict == :on_time
     found.current = if is_on_time { found.current + 1 } else { 0 }
     found.best = max(found.best, found.current)
     previous_cut = tap.cut

@@ -2,7 +2,8 @@
 import ./cuts { Slices }
 
 // `position` and `speed` are the spindle's at the moment of the tap, in ticks and turns a second.
-pub data Tap { position: Int, speed: F64, cut: Int, is_credited: Bool }
+// `error_ms` is negative for an early tap.
+pub data Tap { position: Int, speed: F64, cut: Int, error_ms: Int, is_credited: Bool }
 
 // All the taps of one try at a part, oldest first.
 pub type Attempt { pub readonly slices: Slices, pub readonly taps: List<Tap> }
@@ -16,6 +17,10 @@ pub type Attempt { pub readonly slices: Slices, pub readonly taps: List<Tap> }
   claim every tap in @taps {
     cuts.distance(tap.position, tap.cut, @slices)
       < cuts.distance(tap.position, tap.cut + 1, @slices)
+  }
+  // The error is the time from the cut to the tap, at the speed that the spindle had then.
+  claim every tap in @taps {
+    is_time_for(tap.error_ms, tap.position - cuts.position_of(tap.cut, @slices), tap.speed)
   }
   // No cut is credited twice.
   claim every later in 0..@taps.size {
@@ -45,6 +50,20 @@ pub fn Attempt.tap(edit self, position: Int, speed: F64) {
     or any earlier in old @taps { earlier.is_credited and earlier.cut == @taps[count].cut }
 
   cut = cuts.nearest(position, @slices)
+  error_ms = milliseconds_for(position - cuts.position_of(cut, @slices), speed)
   is_credited = not @taps.any(tap => tap.is_credited and tap.cut == cut)
-  @taps.push(Tap { position, speed, cut, is_credited })
+  @taps.push(Tap { position, speed, cut, error_ms, is_credited })
+}
+
+fn milliseconds_for(ticks: Int, speed: F64) -> Int {
+  claim is_time_for(result, ticks, speed)
+
+  (cuts.to_turns(ticks) / speed * 1000.0).round().to_int_clamped()
+}
+
+// To the nearest millisecond. A spindle that's all but stopped is left out, as its times have no
+// bound.
+pub spec fn is_time_for(milliseconds: Int, ticks: Int, speed: F64) -> Bool {
+  is_covered = 0.001 <= speed <= 10.0 and -cuts.ticks_per_turn <= ticks <= cuts.ticks_per_turn
+  not is_covered or (F64(milliseconds) - F64(ticks) / 720_720.0 / speed).abs() <= 0.501
 }

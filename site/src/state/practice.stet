@@ -45,7 +45,7 @@ pub fn tap(time: F64) {
       and identical(judged_speed, shaft.speed())
   }
 
-  // Every tap is at a speed for which score.mark_of is proved to give the right error.
+  // Every tap is at a speed for which Attempt.tap is proved to give the right error.
   claim before Attempt.tap(_, _, judged_speed) { 0.001 <= judged_speed <= 10.0 }
 
   claim Attempt.tap.calls.size == if old (@session is not none and @zone == :beat) { 1 } else { 0 }

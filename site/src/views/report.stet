@@ -68,7 +68,7 @@ fn headline(session: Session) -> Text {
   if practice.zone == :still { return "Crank it to carry on" }
   if practice.zone != :beat { return "Too fast to tap" }
   tap = session.attempt.taps.last() else return "Your turn"
-  mark = score.mark_of(tap, session.attempt.slices)
+  mark = score.mark_of(tap)
   match mark.verdict {
     :early => "{-mark.error_ms} ms early"
     :late => "{mark.error_ms} ms late"
