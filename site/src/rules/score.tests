@@ -50,6 +50,11 @@ test "a late tap, an extra tap and a missed cut each end a streak" {
   expect streak(tapped_at([0, 500, 1500])) == Streak { current: 1, best: 2 }
 }
 
+test "a tap that loses its credit leaves the streak, and Best too" {
+  expect streak(tapped_at([0, 500, 970])) == Streak { current: 3, best: 3 }
+  expect streak(tapped_at([0, 500, 970, 1000])) == Streak { current: 1, best: 2 }
+}
+
 // Times are multiples of 20 ms, so that they often fall on a cut, a tie or the edge of "on time".
 // The longest gaps are rests.
 type Gap = Int where -5 <= it <= 140
@@ -57,11 +62,12 @@ type Gap = Int where -5 <= it <= 140
 test "the marks and the streak agree with a plain tally in milliseconds" (gaps: List<Gap>) {
   times = List.filled_by(gaps.size, i => 20 * gaps[..i + 1].sum())
   var judged = List<(Int, Verdict, Int)>(), run = List<Int>(), best = 0
-  for time in times {
+  for i, time in times {
     cut = (time + 250).floor_div(500)
     error = time - 500 * cut
+    rivals = List.filled_by(times.size, j => j).filter(j => (times[j] + 250).floor_div(500) == cut)
     verdict: Verdict = match error {
-      _ if judged.any(earlier => earlier.0 == cut) => :extra
+      _ if rivals.min_by(j => ((times[j] - 500 * cut).abs(), j)) != i => :extra
       -40..=40 => :on_time
       41..=250 => :late
       else => :early

@@ -30,6 +30,19 @@ pub type Attempt { pub readonly slices: Slices, pub readonly taps: List<Tap> }
       }
     }
   }
+  // Every tapped cut is credited.
+  claim every tap in @taps {
+    any best in @taps { best.is_credited and best.cut == tap.cut }
+  }
+  // None of a cut's taps has a smaller error than the credited one, or as small a one before it.
+  claim every i, best in @taps {
+    every j, other in @taps {
+      if best.is_credited and other.cut == best.cut {
+        best.error_ms.abs() < other.error_ms.abs()
+          or (best.error_ms.abs() == other.error_ms.abs() and i <= j)
+      }
+    }
+  }
 
 pub fn Attempt.new(slices: Slices) -> Attempt {
   claim result.slices == slices and result.taps.is_empty()
