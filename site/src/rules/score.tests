@@ -9,9 +9,9 @@ fn tapped_at(times_ms: [Int], slices: cuts.Slices = 4) -> Attempt {
 }
 
 test "each tap is judged by how many milliseconds it is from its cut" {
-  found = marks(tapped_at([40, 541, 960, 1459, 1500, 2500]))
+  found = marks(tapped_at([40, 541, 960, 1459, 1542, 2500]))
   expect found.map(mark => (mark.cut, mark.verdict, mark.error_ms)) == [
-    (0, :on_time, 40), (1, :late, 41), (2, :on_time, -40), (3, :early, -41), (3, :extra, 0),
+    (0, :on_time, 40), (1, :late, 41), (2, :on_time, -40), (3, :early, -41), (3, :extra, 42),
     (4, :missed, 0), (5, :on_time, 0),
   ]
 }

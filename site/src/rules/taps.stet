@@ -50,21 +50,27 @@ pub fn Attempt.new(slices: Slices) -> Attempt {
   Attempt { slices, taps: [] }
 }
 
-// A second tap at a cut stays matched to it. Moving it to a free neighbor would steal the credit
-// for a cut that the player is still about to tap.
+// A second tap at a cut stays matched to it, and takes its credit by being closer. Moving it to a
+// free neighbor would steal the credit for a cut that the player is still about to tap.
 pub fn Attempt.tap(edit self, position: Int, speed: F64) {
   spec count = old @taps.size
   claim @slices == old @slices
-  claim @taps.size == count + 1 and identical(@taps[..count], old @taps[..])
+  claim @taps.size == count + 1
   claim @taps[count].position == position and identical(@taps[count].speed, speed)
 
-  // A tap is refused credit only if its cut has had it already.
-  claim @taps[count].is_credited
-    or any earlier in old @taps { earlier.is_credited and earlier.cut == @taps[count].cut }
+  // Only an earlier tap's credit can change, and the type's claims say who has that.
+  claim every i, was in old @taps {
+    identical(@taps[i], Tap { ..was, is_credited: @taps[i].is_credited })
+  }
 
   cut = cuts.nearest(position, @slices)
   error_ms = milliseconds_for(position - cuts.position_of(cut, @slices), speed)
-  is_credited = not @taps.any(tap => tap.is_credited and tap.cut == cut)
+  var is_credited = true
+  if @taps.find_where(tap => tap.is_credited and tap.cut == cut) is some(rival) {
+    is_credited = error_ms.abs() < @taps[rival].error_ms.abs()
+    @taps[rival].is_credited = not is_credited
+  }
+
   @taps.push(Tap { position, speed, cut, error_ms, is_credited })
 }
 

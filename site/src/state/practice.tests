@@ -45,9 +45,9 @@ test "the plate shows each tap's error, and the figures add them up" {
   expect headline(tab) == "On time"
   tap_after(tab, [390])
   expect headline(tab) == "100 ms early"
-  tap_after(tab, [100])
+  tap_after(tab, [250])
   expect headline(tab) == "That cut was already tapped"
-  tap_after(tab, [1190])
+  tap_after(tab, [1040])
   expect headline(tab) == "190 ms late"
   expect tab.texts(css(".tally li")) == ["On time 1", "Early 1", "Late 1", "Extra 1", "Missed 1"]
   expect tab.texts(css("#advice, #streak")) == [
