@@ -1,5 +1,5 @@
 import test_tabs { css, open_tab, wait }
-import ../helpers { FakeSpeaker, rates, slice_counts, sounding }
+import ../helpers { FakeSpeaker, forks_down, rates, slice_counts, sounding }
 import ../state/speaker { Speaker }
 
 with test_tabs, Speaker = FakeSpeaker {}
@@ -43,4 +43,14 @@ test "the pancakes survive a reload, and can be sent to a friend" {
 
 test "a broken link serves three against four" {
   expect slice_counts(open_tab("/?slices=0-99")) == ["3", "4"]
+}
+
+test "a key that's held while a recipe is picked keeps its fork down" {
+  tab = open_tab("/")
+  tab.key_down("a")
+  tab.click("Major 4:5:6")
+  tab.press("escape")
+  expect forks_down(tab) == "A" and sounding() == [4]
+  tab.key_up("a")
+  expect forks_down(tab) == "" and sounding() == []
 }
