@@ -54,3 +54,68 @@ test "a key that's held while a recipe is picked keeps its fork down" {
   tab.key_up("a")
   expect forks_down(tab) == "" and sounding() == []
 }
+
+// What the keys were doing as the recipe was picked.
+type Holding = all_forks | one_fork | a_part_of_her_own | forks_that_have_gone
+
+test "every held key that a recipe has a pancake for holds its fork, until it's let go" {
+  set_time_limit(120s)
+  holding = each(Holding.all)
+  (label, counts) = each(("Hemiola 2:3", "2 3"), ("Full stack 4:6:9:10:15", "4 6 9 10 15"))
+  tab = open_tab(if holding == :one_fork { "/?slices=7" } else { "/?slices=1-2-3-4-5" })
+  if holding == :a_part_of_her_own { tab.click("Tap Strawberry") }
+  letters = ["a", "s", "d", "f", "g"]
+  for letter in letters { tab.key_down(letter) }
+
+  if holding == :forks_that_have_gone { tab.click("The puzzler 3:4") }
+  tab.click(label)
+  tab.press("escape")
+  var held = counts.split(' ').list()
+  for letter in letters {
+    expect sounding().map(count => "{count}").join(" ") == held.join(" ")
+    tab.key_up(letter)
+    if not held.is_empty() { _ = held.remove(0) }
+  }
+
+  expect sounding() == []
+}
+
+test "a recipe presses no fork for a key that has been let go, or that only pins" {
+  way = each("key up", "command", "leaving", "shift")
+  tab = open_tab("/")
+  if way == "shift" { tab.key_down("shift") }
+  tab.key_down("a")
+  tab.key_down("d")
+  match way {
+    "key up" => for letter in ["a", "d"] { tab.key_up(letter) }
+    "command" => tab.press("meta")
+    "leaving" => {
+      tab.hide()
+      tab.show()
+    }
+    else => tab.key_up("shift")
+  }
+
+  tab.click("Major 4:5:6")
+  tab.press("escape")
+  expect sounding() == []
+}
+
+test "a held key that a recipe has no pancake for doesn't hold one that's added later" {
+  tab = open_tab("/?slices=4-5-6")
+  tab.key_down("d")
+  tab.click("Hemiola 2:3")
+  tab.click("Add a pancake")
+  expect sounding() == [2, 3]
+}
+
+test "the pointer keeps its fork down across a recipe too" {
+  tab = open_tab("/")
+  tab.hover("Strawberry fork")
+  tab.pointer_down()
+  tab.press_in("Major 4:5:6", "enter")
+  tab.press("escape")
+  expect sounding() == [5]
+  tab.pointer_up()
+  expect sounding() == []
+}
