@@ -49,12 +49,16 @@ pub fn key_down(event: KeyEvent) {
 fn work_fork(event: KeyEvent) {
   if event.ctrl or event.alt or event.meta { return }
   topping = topping_for(event) else return
+  if not event.shift { hold(event, topping) }
+  if plates.find(topping) is none { return }
   event.prevent_default()
-  if not event.shift { hold(event, topping) } else if not event.repeat { forks.toggle_pin(topping) }
+  if event.shift and not event.repeat { forks.toggle_pin(topping) }
 }
 
 pub fn hold(event: KeyEvent, topping: Topping) {
-  if not event.repeat {
+  if event.repeat { return }
+  forks.note_key(event.code, topping)
+  if plates.find(topping) is not none {
     practice.press(:keyboard(event.code), topping, event.time_stamp)
   }
 }
@@ -67,5 +71,5 @@ pub fn key_up(event: KeyEvent) {
 // A keyboard that doesn't type Latin letters goes by where its keys are.
 fn topping_for(event: KeyEvent) -> Topping? {
   letter = if event.key.size == 1 { event.key.upper_ascii() } else { event.code.replace("Key", "") }
-  plates.batch.first_where(it => it.topping.letter == letter)?.topping
+  Topping.all.first_where(it => it.letter == letter)
 }

@@ -18,9 +18,8 @@ pub fn find(topping: Topping) -> Pancake? { @batch.first_where(it => it.topping 
 
 pub fn start_over(new_counts: [Slices]) {
   practice.end()
-  for cake in @batch { forks.put_away(cake.topping) }
-
   @batch = pancakes.batch_of(new_counts)
+  forks.start_over(@batch.map(it => it.topping))
 }
 
 pub fn add() { pancakes.add_one(edit @batch) }
