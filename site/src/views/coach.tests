@@ -1,5 +1,5 @@
-import test_tabs { css, open_blank_tab, open_tab }
-import ../helpers { FakeSpeaker }
+import test_tabs { css, open_blank_tab, open_tab, wait }
+import ../helpers { FakeSpeaker, rates }
 import ../state/speaker { Speaker }
 
 with test_tabs, Speaker = FakeSpeaker {}
@@ -61,4 +61,18 @@ test "only four, five and six slices are said to click four, five and six times 
   tab.press("c")
   tab.type("Speed", "2")
   expect tab.has_text(css(".coach"), "Four, five and six") == (counts is "6-4-5" | "4-5-6-6")
+}
+
+const too_fast = "That’s too fast to tap. Ease to a beat, or hand the part back."
+
+test "a player whose part is too fast is told to ease off, and then to tap again" {
+  tab = open_tab("/")
+  tab.set_frame_rate(4)
+  tab.click("Tap Strawberry")
+  tab.type("Speed", "1")
+  expect rates(tab)[1] == "10 a second"
+  expect tab.texts(css(".coach, #report h2")) == [too_fast, "Too fast to tap"]
+  tab.click("Ease to a beat")
+  wait(3s)
+  expect tab.has_text(css(".coach"), "Tap S as each cut")
 }
