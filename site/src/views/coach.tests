@@ -76,3 +76,31 @@ test "a player whose part is too fast is told to ease off, and then to tap again
   wait(3s)
   expect tab.has_text(css(".coach"), "Tap S as each cut")
 }
+
+test "while a part is taken over, the coach and the headline agree" {
+  set_time_limit(120s)
+  (mine, letter) = each(("Blueberry", "A"), ("Kiwi", "D"))
+  tab = open_tab("/?slices=1-4-16")
+  tab.click("Tap {mine}")
+  var headlines = Set<Text>()
+
+  // Two forks are down at first, then none, one, two and three.
+  for pins in ["escape", "shift+a", "shift+s", "shift+d", "escape"] {
+    for pace in ["0", "0.3", "1", "1.5", "2.55"] {
+      tab.type("Speed", pace)
+      headline = tab.texts(css("#report h2")).join("")
+      headlines.add(headline)
+      expected: Text = match headline {
+        "Too fast to tap" => too_fast
+        "Crank it to carry on" => "The spindle is at rest. Wind the crank to start it."
+        else => "Tap {letter} as each cut meets the fork. Pin it to hear the part as a guide."
+      }
+
+      expect (pins, pace, tab.texts(css(".coach"))) == (pins, pace, [expected])
+    }
+
+    tab.press(pins)
+  }
+
+  expect headlines.size == 3
+}
