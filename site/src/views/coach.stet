@@ -17,7 +17,11 @@ pub view Coach() {
 
 fn hint(has_keys: Bool) -> Text {
   if band.zone == :still { return "The spindle is at rest. Wind the crank to start it." }
-  if practice.session is some(session) and practice.zone == :beat {
+  if practice.session is some(session) {
+    if practice.zone != :beat {
+      return "That’s too fast to tap. Ease to a beat, or hand the part back."
+    }
+
     target = if has_keys { session.topping.letter } else { "your plate" }
     return "Tap {target} as each cut meets the fork. Pin it to hear the part as a guide."
   }
