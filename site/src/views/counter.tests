@@ -29,3 +29,31 @@ test "on a phone, Tap leaves her pancake, the hint and her verdict in view" {
   tab.tap("Strawberry fork")
   expect is_in_view(tab, css(".verdict", text: "100 ms early"), 800)
 }
+
+test "after Tap she can follow her part without scrolling, with any batch and on other screens" {
+  set_time_limit(120s)
+  (width, height) = each((390, 800), (360, 640), (844, 390), (820, 1180), (1280, 560))
+  tab = open_on_phone("/?slices=1-2-3-4-5", width, height)
+
+  // It's the last pancake of five, then of four, and so on, which is the farthest from the hint.
+  labels = ["Fig", "Orange", "Kiwi", "Strawberry", "Blueberry"]
+  for label in labels[..if width == 390 { 5 } else { 1 }] {
+    tab.tap("Tap {label}")
+    shown = ["{label} fork", css(".coach"), css(".verdict, #report h2", text: "Your turn")]
+    expect (label, shown.filter(target => not is_in_view(tab, target, height))) == (label, [])
+
+    // No verdict, however long, moves the plate out from under her finger.
+    plate = tab.bounding_box("{label} fork")
+    for _ in 0..2 { tab.tap("{label} fork") }
+
+    expect is_in_view(tab, css(".verdict, #report h2", text: "That cut was already tapped"), height)
+    expect tab.bounding_box("{label} fork") == plate
+    if label != "Blueberry" { tab.tap("Remove {label}") }
+  }
+}
+
+test "a window that's too short for both the hint and her pancake shows the pancake" {
+  tab = open_on_phone("/?slices=1-2-3-4-5", 667, 375)
+  tab.tap("Tap Fig")
+  expect is_in_view(tab, "Fig fork", 375) and tab.has_text(css("#station-fig .dish"), "Tap here")
+}
