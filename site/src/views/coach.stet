@@ -9,7 +9,7 @@ live idle_letter: Text? =
   plates.batch.first_where(it => not forks.is_down(it.topping))?.topping.letter
 
 pub view Coach() {
-  <p class="coach" role="status">
+  <p class="coach" id="coach" role="status">
     <span class="for-keys">{hint(true)}</span>
     <span class="for-touch">{hint(false)}</span>
   </p>

@@ -35,6 +35,22 @@
   color: var(--syrup);
 }
 
+.verdict {
+  display: none;
+  max-width: none;
+  margin: -0.3rem 0 0.3rem;
+  background: var(--paper);
+  color: var(--syrup);
+  font: 700 1.1rem/2rem var(--font-heading);
+  text-align: center;
+  white-space: nowrap;
+}
+
+/* A small screen can't show the report along with the pancakes, so its headline is repeated here. */
+@media (max-width: 50rem), (max-height: 34rem) {
+  .verdict { display: block; }
+}
+
 .stations {
   --dish-height: min(clamp(12rem, 100svh - 35rem, 20rem), var(--widest-dish));
   --widest-dish: 29vw;

@@ -2,14 +2,17 @@
 import icons { Icon }
 import ../rules/pancakes
 import ../state/plates
+import ../state/practice
 import ./coach { Coach }
 import ./crank { Crank }
+import ./report
 import ./station { Station }
 import ./throttle { Throttle }
 
 pub view Counter() {
   <section class="counter" aria-label="The spindle">
     <Coach/>
+    if practice.session is some(session) { <p class="verdict">{report.headline(session)}</p> }
     <ul class="stations" tabindex="-1">
       for cake in plates.batch { <Station cake={cake}/> }
       if plates.batch.size < pancakes.most_pancakes {

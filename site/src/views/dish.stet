@@ -19,6 +19,7 @@ pub view Dish(cake: Pancake) {
   // The empty on.pointermove captures the pointer, so letting go is heard wherever it happens.
   <button
     class="dish plain"
+    id="dish-{cake.topping.name}"
     aria-label="{cake.topping.label} fork"
     aria-keyshortcuts={cake.topping.letter}
     aria-pressed={@is_down}
@@ -50,8 +51,19 @@ pub view Dish(cake: Pancake) {
         </g>
       }
       <Fork cake={cake} is_down={@is_down}/>
+      if practice.is_mine(cake.topping) and practice.zone == :beat { <TapHere/> }
     </svg>
   </button>
+}
+
+view TapHere() {
+  <g class="tap-here">
+    <circle r="36"/>
+    <text>
+      <tspan x="3" y="-3">"Tap "</tspan>
+      <tspan x="0" y="20">"here"</tspan>
+    </text>
+  </g>
 }
 
 // A singing pancake is ringed by one turn of its note, which has a crest for each cut.

@@ -64,7 +64,7 @@ view Tally() {
   </ul>
 }
 
-fn headline(session: Session) -> Text {
+pub fn headline(session: Session) -> Text {
   if practice.zone == :still { return "Crank it to carry on" }
   if practice.zone != :beat { return "Too fast to tap" }
   tap = session.attempt.taps.last() else return "Your turn"

@@ -50,6 +50,13 @@ view Knife(cake: Pancake) {
   </div>
 }
 
+// The still plate takes the focus, which on a small screen scrolls away what she has to follow.
+fn take_over(cake: Pancake) {
+  band.take_over(cake)
+  Window.scroll_into_view("coach")
+  Window.scroll_into_view("dish-{cake.topping.name}")
+}
+
 view Switches(cake: Pancake) {
   live is_mine = practice.is_mine(cake.topping)
 
@@ -67,7 +74,7 @@ view Switches(cake: Pancake) {
       aria-label="Tap {cake.topping.label}"
       aria-pressed={@is_mine}
       data-tip="Play this part yourself"
-      on.click={if @is_mine { band.hand_back() } else { band.take_over(cake) }}
+      on.click={if @is_mine { band.hand_back() } else { take_over(cake) }}
     >
       <Icon name={icons.pointer}/>"Tap"
     </button>
