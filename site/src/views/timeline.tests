@@ -40,3 +40,13 @@ test "a held pancake's line becomes a wave once it sings" {
   expect (tab.attribute(line, "d") else "").contains("L 500 0.00")
   expect (tab.attribute(css("#lane-blueberry path"), "d") else "").contains("L 500 2.00")
 }
+
+test "more than 24 steps are too many to count" {
+  (slices, advice) = each(
+    ("3-8", "Count it in 24."),
+    ("4-5-6", "Its 60 steps are too many to count."),
+    ("7-11-13-15-16", "Its 240,240 steps are too many to count."),
+  )
+
+  expect open_tab("/?slices={slices}").texts(css("#rhythm p")) == ["One turn, unrolled. {advice}"]
+}
