@@ -42,11 +42,29 @@ test "a held pancake's line becomes a wave once it sings" {
 }
 
 test "more than 24 steps are too many to count" {
-  (slices, advice) = each(
+  (slices, words) = each(
     ("3-8", "Count it in 24."),
     ("4-5-6", "Its 60 steps are too many to count."),
     ("7-11-13-15-16", "Its 240,240 steps are too many to count."),
   )
 
-  expect open_tab("/?slices={slices}").texts(css("#rhythm p")) == ["One turn, unrolled. {advice}"]
+  expect open_tab("/?slices={slices}").texts(css("#rhythm p")) == ["One turn, unrolled. {words}"]
+}
+
+test "she's asked to count just when the steps are drawn for her to count" {
+  set_time_limit(120s)
+  other = each(2, 3, 5)
+  tab = open_tab("/?slices=1-{other}")
+  for slices in 1..=16 {
+    if slices > 1 { tab.click("More Blueberry slices") }
+    total = slices * other / slices.gcd(other)
+    (drawn, words) = if total <= 24 {
+      (total, "Count it in {total}.")
+    } else {
+      (0, "Its {total} steps are too many to count.")
+    }
+
+    expect tab.count(css(".count")) == drawn
+    expect tab.texts(css("#rhythm p")) == ["One turn, unrolled. {words}"]
+  }
 }
