@@ -12,6 +12,7 @@ const countable_steps = 24
 const lanes_height = 110.0
 
 live steps = rhythm.steps(plates.counts)
+live is_countable = @steps <= countable_steps
 live clicks = rhythm.clicks(plates.counts)
 live chant = rhythm.chant(plates.counts)
 live is_followable = motion.blur == 0.0
@@ -22,10 +23,10 @@ pub view Timeline() {
   <section class="panel" id="rhythm" aria-label="As a rhythm">
     <hgroup>
       <h2>{plates.counts.map(count => "{count}").join(" against ")}</h2>
-      <p>"One turn, unrolled. Count it in {@steps.with_commas()}."</p>
+      <p>"One turn, unrolled. {advice()}"</p>
     </hgroup>
     <svg role="img" aria-label="Where each pancake clicks in a turn">
-      if @steps <= countable_steps { <Counting/> }
+      if @is_countable { <Counting/> }
       <line class="start" y1="18" y2={22.0 + lanes_height}/>
       for i, cake in plates.batch {
         <Lane cake={cake} y={20.0 + lanes_height * (F64(i) + 0.5) / F64(plates.batch.size)}/>
@@ -34,6 +35,11 @@ pub view Timeline() {
       if @is_followable { <Playhead/> }
     </svg>
   </section>
+}
+
+fn advice() -> Text {
+  if @is_countable { return "Count it in {@steps}." }
+  "Its {@steps.with_commas()} steps are too many to count."
 }
 
 view Counting() {
