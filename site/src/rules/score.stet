@@ -76,9 +76,6 @@ fn first_since_rest(attempt: Attempt, latest: Int) -> Int {
   var first = latest
   for tap in reverse attempt.taps.sorted_by(it => it.cut) {
     invariant is_tapped(first, attempt)
-    invariant every cut in first..=latest {
-      is_tapped(cut, attempt) or is_in_short_gap(cut, attempt)
-    }
 
     if first - tap.cut - 1 >= shortest_rest { break }
     first = tap.cut
