@@ -53,7 +53,7 @@ def click(tab, label):
 
 
 def shown_error_ms(tab):
-    headline = tab.run("ear.frames(2).then(() => document.querySelector('#report h2').textContent)")
+    headline = tab.run("ear.frames(2).then(() => document.querySelector('.report h2').textContent)")
     if headline == "On time":
         return 0
     number, _, verdict = headline.partition(" ms ")

@@ -82,7 +82,7 @@ test "a spindle that's braked to a stop is at rest, and takes no taps, while the
   tab.set_frame_rate(2)
   wait(8s)
   tab.press("s")
-  expect (rates(tab), tab.texts(css("#report h2")))
+  expect (rates(tab), tab.texts(css(".report h2")))
     == (["at rest", "at rest"], ["Crank it to carry on"])
   expect tab.count(css(".mark")) == 0 and last_orders().speed == 0.0
 }

@@ -20,9 +20,9 @@ fn tap_after(tab: BrowserTab, gaps_ms: [Int], key: Str = "s") {
   }
 }
 
-fn headline(tab: BrowserTab) -> Text { tab.texts(css("#report h2")).join("") }
+fn headline(tab: BrowserTab) -> Text { tab.texts(css(".report h2")).join("") }
 
-fn mark_count(tab: BrowserTab) -> Int { tab.count(css("#report .mark")) }
+fn mark_count(tab: BrowserTab) -> Int { tab.count(css(".report .mark")) }
 
 // The counts that aren't 0.
 fn tally(tab: BrowserTab) -> List<Text> {
@@ -50,13 +50,13 @@ test "the plate shows each tap's error, and the figures add them up" {
   tap_after(tab, [1040])
   expect headline(tab) == "190 ms late"
   expect tab.texts(css(".tally li")) == ["On time 1", "Early 1", "Late 1", "Extra 1", "Missed 1"]
-  expect tab.texts(css("#advice, #streak")) == [
+  expect tab.texts(css(".advice, .figures .streak")) == [
     "In the last 4 turns, you were 100 ms off on average. You tend to drag.",
     "Streak: 0. Best: 1.",
   ]
 
   // The early tap was 0.45 of the way round, which is 162 degrees, and its cut is at the bottom.
-  for plate in ["#report", "#station-strawberry .turning"] {
+  for plate in [".report", "#station-strawberry .turning"] {
     expect tab.attribute(css("{plate} .early > .spot"), "transform") == "translate(32.4 99.9)"
     expect tab.attribute(css("{plate} .early > .drip"), "d")
       == "M 0.0 105.0 A 105 105 0 0 0 32.4 99.9"
@@ -69,7 +69,7 @@ test "the plate shows each tap's error, and the figures add them up" {
 test "a player who's always a little early is told that she rushes" {
   tab = take_over_strawberry()
   tap_after(tab, [470, 500, 500])
-  expect tab.has_text(css("#advice"), "30 ms off on average. You tend to rush.")
+  expect tab.has_text(css(".advice"), "30 ms off on average. You tend to rush.")
   expect tab.is_visible("Streak: 3. Best: 3.")
 }
 
@@ -84,7 +84,7 @@ test "Space and both plates tap once each" {
   tab = take_over_strawberry()
   tab.press("space")
   tab.click("Strawberry fork")
-  tab.click(css("#still-plate"))
+  tab.click(css(".still-plate"))
   expect mark_count(tab) == 3
   tab.click("Wipe the plate")
   tab.press("space")
@@ -101,7 +101,7 @@ test "cutting the player's pancake wipes its plate, and removing it ends her tur
   tap_after(tab, [300])
   expect headline(tab) == "On time"
   tab.click("Remove Strawberry")
-  expect tab.count(css("#report")) == 0
+  expect tab.count(css(".report")) == 0
 }
 
 test "taking over another part hands the first one back" {
@@ -118,7 +118,7 @@ test "taps count only while the part is a beat" {
   tab.press("s")
   expect headline(tab) == "Crank it to carry on"
   tab.type("Speed", "2")
-  tab.click(css("#still-plate"))
+  tab.click(css(".still-plate"))
   tab.key_down("s")
   expect headline(tab) == "Too fast to tap" and mark_count(tab) == 0 and sounding() == [3, 4]
 }
@@ -129,7 +129,7 @@ test "taking over slows a chord to a beat, and spinning up hands the part back" 
   tab.click("Tap Blueberry")
   expect rates(tab) == ["90 bpm", "120 bpm"]
   tab.click("Spin up to a chord")
-  expect sounding() == [3, 4] and tab.count(css("#report")) == 0
+  expect sounding() == [3, 4] and tab.count(css(".report")) == 0
 }
 
 test "a tap's error is given to the millisecond" {
@@ -141,7 +141,7 @@ test "a tap's error is given to the millisecond" {
 test "a mark moves in by a ring when it's a turn old" {
   tab = take_over_strawberry()
   tap_after(tab, [500, 2100])
-  expect tab.attribute(css("#report .on_time > .spot"), "transform") == "translate(93.0 -0.0)"
+  expect tab.attribute(css(".report .on_time > .spot"), "transform") == "translate(93.0 -0.0)"
 }
 
 test "Tap leaves a part that can be tapped, for every count of slices" {
@@ -211,14 +211,14 @@ test "an error is measured at the speed of its own tap, whatever the speed becom
   tab.type("Speed", "0.6")
   expect headline(tab) == "100 ms early"
   tap_after(tab, [360])
-  expect headline(tab) == "74 ms late" and tab.has_text(css("#advice"), "were 87 ms off")
+  expect headline(tab) == "74 ms late" and tab.has_text(css(".advice"), "were 87 ms off")
 }
 
 test "every way of tapping is timed from its own press" {
   tab = take_over_strawberry()
   tab.set_frame_rate(4)
   var headlines = List<Text>()
-  for target in ["Strawberry fork", css("#still-plate")] {
+  for target in ["Strawberry fork", css(".still-plate")] {
     for way in ["pointer", "space", "enter"] {
       wait(if headlines.is_empty() { 550ms } else { 510ms })
       if way == "pointer" { tab.click(target) } else { tab.press_in(target, way) }
@@ -262,7 +262,7 @@ test "the advice starts afresh after a rest" {
   tab = take_over_strawberry()
   tab.set_frame_rate(4)
   tap_after(tab, [400, 2610])
-  expect tab.texts(css("#advice")) == ["In the last 4 turns, you were 10 ms off on average."]
+  expect tab.texts(css(".advice")) == ["In the last 4 turns, you were 10 ms off on average."]
 }
 
 test "a stray tap doesn't rob the accurate one" {
@@ -277,11 +277,11 @@ test "a stray tap doesn't rob the accurate one" {
 
   expect headlines == ["On time", "200 ms early", "On time", "On time"]
   expect tally(tab) == ["On time 3", "Extra 1"]
-  expect tab.texts(css("#advice, #streak"))
+  expect tab.texts(css(".advice, .figures .streak"))
     == ["In the last 4 turns, you were 0 ms off on average.", "Streak: 2. Best: 2."]
 
   // The tap at 800 ms was 0.4 of the way round, which is 144 degrees.
-  expect tab.attribute(css("#report .extra > .spot"), "transform") == "translate(61.7 84.9)"
+  expect tab.attribute(css(".report .extra > .spot"), "transform") == "translate(61.7 84.9)"
 }
 
 test "of two taps that are as far from their cut, the first is credited" {
@@ -290,4 +290,10 @@ test "of two taps that are as far from their cut, the first is credited" {
   expect headline(tab) == "100 ms early"
   tap_after(tab, [200])
   expect headline(tab) == "That cut was already tapped" and tally(tab) == ["Early 1", "Extra 1"]
+}
+
+test "a report says whose it is, and which key taps it" {
+  tab = take_over_strawberry()
+  expect tab.texts(css(".owner")) == ["Strawberry S"]
+  expect tab.name_of(css(".report")) == "Strawberry S"
 }

@@ -71,7 +71,7 @@ test "a player whose part is too fast is told to ease off, and then to tap again
   tab.click("Tap Strawberry")
   tab.type("Speed", "1")
   expect rates(tab)[1] == "10 a second"
-  expect tab.texts(css(".coach, #report h2")) == [too_fast, "Too fast to tap"]
+  expect tab.texts(css(".coach, .report h2")) == [too_fast, "Too fast to tap"]
   tab.click("Ease to a beat")
   wait(3s)
   expect tab.has_text(css(".coach"), "Tap S as each cut")
@@ -88,7 +88,7 @@ test "while a part is taken over, the coach and the headline agree" {
   for pins in ["escape", "shift+a", "shift+s", "shift+d", "escape"] {
     for pace in ["0", "0.3", "1", "1.5", "2.55"] {
       tab.type("Speed", pace)
-      headline = tab.texts(css("#report h2")).join("")
+      headline = tab.texts(css(".report h2")).join("")
       headlines.add(headline)
       expected: Text = match headline {
         "Too fast to tap" => too_fast

@@ -39,14 +39,14 @@ test "after Tap she can follow her part without scrolling, with any batch and on
   labels = ["Fig", "Orange", "Kiwi", "Strawberry", "Blueberry"]
   for label in labels[..if width == 390 { 5 } else { 1 }] {
     tab.tap("Tap {label}")
-    shown = ["{label} fork", css(".coach"), css(".verdict, #report h2", text: "Your turn")]
+    shown = ["{label} fork", css(".coach"), css(".verdict, .report h2", text: "Your turn")]
     expect (label, shown.filter(target => not is_in_view(tab, target, height))) == (label, [])
 
     // No verdict, however long, moves the plate out from under her finger.
     plate = tab.bounding_box("{label} fork")
     for _ in 0..2 { tab.tap("{label} fork") }
 
-    expect is_in_view(tab, css(".verdict, #report h2", text: "That cut was already tapped"), height)
+    expect is_in_view(tab, css(".verdict, .report h2", text: "That cut was already tapped"), height)
     expect tab.bounding_box("{label} fork") == plate
     if label != "Blueberry" { tab.tap("Remove {label}") }
   }

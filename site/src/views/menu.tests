@@ -29,7 +29,7 @@ test "a recipe clears away the old pancakes' forks, and the player's turn" {
   tab.click("Tap Orange")
   tab.click("Hemiola 2:3")
   tab.click("Add a pancake")
-  expect sounding() == [2, 3] and tab.count(css("#report")) == 0
+  expect sounding() == [2, 3] and tab.count(css(".report")) == 0
 }
 
 test "the pancakes survive a reload, and can be sent to a friend" {

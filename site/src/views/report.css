@@ -1,12 +1,14 @@
-#report { display: flex; flex-wrap: wrap; justify-content: center; align-items: center; gap: 0.6rem 1.2rem; padding-block: 0.5rem; }
+.report { display: flex; flex-wrap: wrap; justify-content: center; align-items: center; gap: 0.6rem 1.2rem; padding-block: 0.5rem; }
 
-#still-plate { flex: none; width: 12.5rem; outline-offset: 0; height: auto; padding: 0; border-radius: 50%; touch-action: manipulation; }
-#still-plate:active { scale: 0.985; }
-#still-plate svg { display: block; width: 100%; height: auto; }
+.still-plate { flex: none; width: 12.5rem; outline-offset: 0; height: auto; padding: 0; border-radius: 50%; touch-action: manipulation; }
+.still-plate:active { scale: 0.985; }
+.still-plate svg { display: block; width: 100%; height: auto; }
 
-.figures { display: grid; flex: 1 1 13rem; gap: 0.45rem; }
+.figures { display: grid; flex: 1 1 13rem; gap: 0.3rem; }
 .figures p, .figures h2 { margin: 0; }
-#advice { min-height: 2lh; color: var(--syrup-muted); }
+.owner { font-weight: 700; line-height: 1.25rem; }
+.owner kbd { margin-left: 0.2rem; color: inherit; }
+.advice { min-height: 2lh; color: var(--syrup-muted); }
 
 .tally { display: grid; grid-template-columns: repeat(auto-fill, 6.2rem); margin: 0; padding: 0; list-style: none; }
 .tally li { margin: 0; white-space: nowrap; }
@@ -14,5 +16,5 @@
 
 /* When the panels are stacked, this one stays next to the pancakes. */
 @media (max-width: 57rem) {
-  #report { order: -1; }
+  .report { order: -1; }
 }

@@ -12,17 +12,21 @@ const least_lean_ms = 15.0
 pub view Report(session: Session) {
   live cake = Pancake { topping: session.topping, slices: session.attempt.slices }
   live streak = score.streak(session.attempt)
+  live owner: HtmlName = "owner-{session.topping.name}"
 
-  <section class="panel" id="report" aria-label="Your plate">
+  <section class="panel report" id="report-{session.topping.name}" aria-labelledby={@owner}>
     <StillPlate key={@cake.topping} cake={@cake}/>
     <div class="figures">
+      <p class="owner" id={@owner} style.color={session.topping.color}>
+        "{session.topping.label} "<kbd>{session.topping.letter}</kbd>
+      </p>
       <h2>{headline(session)}</h2>
-      <p id="advice">{advice()}</p>
+      <p class="advice">{advice()}</p>
       <Tally/>
-      <p id="streak">"Streak: {@streak.current}. Best: {@streak.best}."</p>
+      <p class="streak">"Streak: {@streak.current}. Best: {@streak.best}."</p>
       <div class="row">
-        <button class="small" on.click={wipe(@cake)}>"Wipe the plate"</button>
-        <button class="small" on.click={band.hand_back()}>"Hand it back"</button>
+        <button class="small" aria-describedby={@owner} on.click={wipe(@cake)}>"Wipe the plate"</button>
+        <button class="small" aria-describedby={@owner} on.click={band.hand_back()}>"Hand it back"</button>
       </div>
     </div>
   </section>
@@ -31,14 +35,15 @@ pub view Report(session: Session) {
 // The focus goes back to the plate, so that the next Space is a tap and not another wipe.
 fn wipe(cake: Pancake) {
   practice.begin(cake)
-  Window.focus("still-plate")
+  Window.focus("still-{cake.topping.name}")
 }
 
 view StillPlate(cake: Pancake) {
   <button
-    id="still-plate"
-    class="plain"
+    id="still-{cake.topping.name}"
+    class="still-plate plain"
     aria-label="Tap"
+    aria-describedby="owner-{cake.topping.name}"
     autofocus
     on.pointerdown={if event.button == 0 { practice.tap(event.time_stamp) }}
     on.keydown={
