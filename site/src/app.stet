@@ -40,7 +40,8 @@ view Page() {
     <Counter/>
     <div class="panels">
       <Timeline/>
-      if practice.session is some(session) { <Report session={session}/> } else { <Chord/> }
+      for session in practice.left_to_right { <Report session={session}/> }
+      if practice.sessions.is_empty() { <Chord/> }
     </div>
     if keys.is_help_open { <Help/> }
     <tooltips.Tooltips/>

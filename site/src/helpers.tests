@@ -1,4 +1,4 @@
-import test_tabs { BrowserTab, css }
+import test_tabs { BrowserTab, css, open_tab, wait }
 import ./rules/spindle { Reading }
 import ./rules/synth { Orders }
 import ./state/speaker { Speaker }
@@ -28,3 +28,33 @@ pub fn slice_counts(tab: BrowserTab) -> List<Text> { tab.texts(css(".knife b")) 
 pub fn forks_down(tab: BrowserTab) -> Text { tab.texts(css(".keycap.down text")).join("") }
 
 pub fn rates(tab: BrowserTab) -> List<Text> { tab.texts(css(".rate")) }
+
+// Opens three against four, where a turn takes 2,000 ms, and takes over both of its parts.
+pub fn take_both_parts() -> BrowserTab {
+  tab = open_tab("/")
+  tab.set_frame_rate(4)
+  tab.click("Tap Blueberry")
+  tab.click("Tap Strawberry")
+  tab
+}
+
+// Presses each key at its time, in ms. It's now `from`, and this waits until `to`.
+pub fn play(tab: BrowserTab, taps: [(Int, Text)], from: Int, to: Int) {
+  var now = from
+  for (time, key) in taps.sorted() {
+    if not from <= time < to { continue }
+    wait(Duration.from_ms(time - now))
+    now = time
+    tab.press(key)
+  }
+
+  wait(Duration.from_ms(to - now))
+}
+
+// One part's headline, the counts in its tally that aren't 0, and its streak.
+pub fn figures(tab: BrowserTab, name: Str) -> List<Text> {
+  tab.texts(css("#report-{name} :is(h2, .tally li, p.streak)")).filter(it => not it.ends_with(" 0"))
+}
+
+// Whose reports are shown.
+pub fn owners(tab: BrowserTab) -> List<Text> { tab.texts(css(".owner")) }

@@ -1,6 +1,6 @@
 // What involves the plates, the forks and the spindle together.
 import ../rules/cuts { Slices }
-import ../rules/pancakes { Pancake }
+import ../rules/pancakes { Pancake, Topping }
 import ../rules/tempo
 import ./forks
 import ./motion
@@ -28,13 +28,16 @@ pub fn serve(counts: [Slices]) {
 pub fn sweep_to_beat() { sweep_to(tempo.beat_speed(plates.counts)) }
 
 pub fn sweep_to_chord() {
-  hand_back()
+  for cake in plates.batch {
+    if practice.is_mine(cake.topping) { hand_back(cake.topping) }
+  }
+
   sweep_to(tempo.chord_speed(plates.counts))
 }
 
 // With every fork up there would be nothing to hear, so in that case this pins them all.
 fn sweep_to(speed: F64) {
-  is_silent = practice.session is none and not plates.batch.any(it => forks.is_down(it.topping))
+  is_silent = practice.sessions.is_empty() and not plates.batch.any(it => forks.is_down(it.topping))
   if is_silent { pin_all(true) }
   motion.sweep_to(speed)
 }
@@ -43,19 +46,25 @@ pub fn pin_all(is_on: Bool) {
   for cake in plates.batch { forks.set_pinned(cake.topping, is_on) }
 }
 
-// The other parts play on, at a speed that can be tapped to.
+// The pancakes that aren't hers play on, at a speed at which each of her parts can be tapped.
 pub fn take_over(cake: Pancake) {
-  pin_all(true)
+  if practice.sessions.size == practice.most_parts { hand_back(practice.sessions[0].topping) }
+  for other in plates.batch {
+    if not practice.is_mine(other.topping) { forks.set_pinned(other.topping, true) }
+  }
+
   forks.put_away(cake.topping)
   practice.begin(cake)
 
+  // With both pancakes in her hands, she'd have nothing else to play against.
+  if plates.batch.size == 2 and practice.sessions.size == 2 { forks.set_pinned(cake.topping, true) }
+
   // Setting even the same speed ends a sweep.
-  motion.set_speed(
-    if practice.zone == :beat { motion.speed } else { tempo.beat_speed(plates.counts) }
-  )
+  is_playable = practice.sessions.all(it => it.zone() == :beat)
+  motion.set_speed(if is_playable { motion.speed } else { tempo.beat_speed(plates.counts) })
 }
 
-pub fn hand_back() {
-  if practice.session is some(session) { forks.set_pinned(session.topping, true) }
-  practice.end()
+pub fn hand_back(topping: Topping) {
+  forks.set_pinned(topping, true)
+  practice.end(topping)
 }

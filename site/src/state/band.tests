@@ -13,18 +13,15 @@ const letters: List<Text> = ["a", "s", "d", "f", "g"]
 type Move = work_key | pin | more | fewer | take_over | remove
 
 // One of the five places on the spindle. It's empty if it has no slices.
-data Place { slices: Int = 0, is_pinned: Bool = false, is_gripped: Bool = false }
+data Place { slices: Int = 0, is_pinned: Bool = false, is_gripped: Bool = false, taps: Int = 0 }
 
-data Model { places: List<Place>, keys_down: Set<Int> = Set(), mine: Int? = none, taps: Int = 0 }
+// `mine` has the places that she has taken over, in the order that she took them.
+data Model { places: List<Place>, keys_down: Set<Int> = Set(), mine: List<Int> = [] }
 
 fn Model.part(self, at: Int) -> Part {
   place = @places[at]
   slices = Slices.of(place.slices) else return Part {}
-  Part {
-    slices,
-    is_held: place.is_pinned or place.is_gripped,
-    taps: if @mine == at { @taps } else { 0 },
-  }
+  Part { slices, is_held: place.is_pinned or place.is_gripped, taps: place.taps }
 }
 
 fn Model.work_key(edit self, tab: BrowserTab, at: Int) {
@@ -35,7 +32,7 @@ fn Model.work_key(edit self, tab: BrowserTab, at: Int) {
   } else {
     tab.key_down(letters[at])
     @keys_down.add(at)
-    if @mine == at { @taps += 1 } else { @places[at].is_gripped = true }
+    if @mine.has(at) { @places[at].taps += 1 } else { @places[at].is_gripped = true }
   }
 }
 
@@ -43,20 +40,26 @@ fn Model.recut(edit self, tab: BrowserTab, at: Int, more: Int) {
   if @places[at].slices + more is 0 | 17 { return }
   tab.click("{if more > 0 { "More" } else { "Fewer" }} {labels[at]} slices")
   @places[at].slices += more
-  if @mine == at { @taps = 0 }
+  @places[at].taps = 0
+}
+
+fn Model.hand_back(edit self, at: Int) {
+  @mine.retain(other => other != at)
+  @places[at].is_pinned = true
+  @places[at].taps = 0
 }
 
 fn Model.take_over(edit self, tab: BrowserTab, at: Int) {
   tab.click("Tap {labels[at]}")
-  if @mine == at {
-    @mine = none
-    @places[at].is_pinned = true
-    return
+  if @mine.has(at) { return @hand_back(at) }
+  @mine.push(at)
+  if @mine.size == 3 { @hand_back(@mine[0]) }
+  for other in 0..5 {
+    if not @mine.has(other) { @places[other].is_pinned = true }
   }
 
-  for edit place in @places { place.is_pinned = true }
-  @places[at] = Place { slices: @places[at].slices }
-  (@mine, @taps) = (some(at), 0)
+  is_pinned = @mine.size == 2 and @places.count(place => place.slices > 0) == 2
+  @places[at] = Place { slices: @places[at].slices, is_pinned }
 }
 
 fn Model.add(edit self, tab: BrowserTab) {
@@ -85,7 +88,7 @@ fn Model.play(edit self, tab: BrowserTab, move: Move, at: Int) {
     :remove => if @places.count(place => place.slices > 0) > 1 {
       tab.click("Remove {labels[at]}")
       @places[at] = Place {}
-      if @mine == at { @mine = none }
+      @mine.retain(other => other != at)
     }
   }
 }

@@ -10,14 +10,15 @@ pub var batch = pancakes.batch_of(recipes.parse(router.query("slices") else "") 
 pub live counts: List<Slices> = @batch.map(it => it.slices)
 
 // Taps are always matched to the cuts of a pancake that's on the spindle, as it's cut now.
-tested claim if practice.session is some(session) {
+tested claim every session in practice.sessions {
   find(session.topping)?.slices == session.attempt.slices
 }
 
 pub fn find(topping: Topping) -> Pancake? { @batch.first_where(it => it.topping == topping) }
 
 pub fn start_over(new_counts: [Slices]) {
-  practice.end()
+  for cake in @batch { practice.end(cake.topping) }
+
   @batch = pancakes.batch_of(new_counts)
   forks.start_over(@batch.map(it => it.topping))
 }
@@ -28,7 +29,7 @@ pub fn remove(topping: Topping) {
   if @batch.size == 1 { return }
   @batch.retain(it => it.topping != topping)
   forks.put_away(topping)
-  if practice.is_mine(topping) { practice.end() }
+  practice.end(topping)
 }
 
 pub fn recut(topping: Topping, more_slices: Int) {

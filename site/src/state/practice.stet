@@ -1,44 +1,69 @@
-// The part that the player has taken over, if any.
+// The parts that the player has taken over, if any.
 import ../rules/pancakes { Pancake, Topping }
 import ../rules/score { Mark }
 import ../rules/spindle { Spindle }
 import ../rules/taps { Attempt }
-import ../rules/tempo
+import ../rules/tempo { Zone }
 import ./forks
 import ./motion
+
+// One for each hand.
+pub const most_parts = 2
 
 // How long the fork is drawn down for after a tap.
 const jab_ms = 90.0
 
-pub data Session { topping: Topping, attempt: Attempt, tapped_at: F64? = none }
+pub data Session { key topping: Topping, attempt: Attempt, tapped_at: F64? = none }
 
-pub var session: Session? = none
+// The part that she's had longest is first.
+pub var sessions: List<Session> = []
 
-pub live marks: List<Mark> = if @session is some(now) { score.marks(now.attempt) } else { [] }
-pub live zone = tempo.zone(motion.rate(@session?.attempt.slices else 1))
+tested claim @sessions.size <= most_parts
 
-pub fn is_mine(topping: Topping) -> Bool { @session?.topping == topping }
+// In the order of their pancakes and keys, so that her left hand's is on the left.
+pub live left_to_right = @sessions.sorted_by(it => Int(it.topping))
+
+pub fn Session.zone(self) -> Zone { tempo.zone(motion.rate(@attempt.slices)) }
+
+pub fn is_mine(topping: Topping) -> Bool { @sessions.any(it => it.topping == topping) }
+
+pub fn can_tap(topping: Topping) -> Bool {
+  @sessions.any(it => it.topping == topping and it.zone() == :beat)
+}
+
+fn place_of(topping: Topping) -> Int? { @sessions.find_where(it => it.topping == topping) }
+
+pub fn marks(topping: Topping) -> List<Mark> {
+  if place_of(topping) is some(place) { score.marks(@sessions[place].attempt) } else { [] }
+}
 
 pub fn tap_count(topping: Topping) -> Int {
-  if @session is some(now) and now.topping == topping { now.attempt.taps.size } else { 0 }
+  if place_of(topping) is some(place) { @sessions[place].attempt.taps.size } else { 0 }
 }
 
 pub fn is_jabbing(topping: Topping) -> Bool {
-  is_mine(topping) and @session?.tapped_at is some(time) and motion.shaft.time - time < jab_ms
+  place = place_of(topping) else return false
+  @sessions[place].tapped_at is some(time) and motion.shaft.time - time < jab_ms
 }
 
+// A part that's hers already gets a clean plate, and keeps its place.
 pub fn begin(cake: Pancake) {
-  @session = Session { topping: cake.topping, attempt: Attempt(cake.slices) }
+  fresh = Session { topping: cake.topping, attempt: Attempt(cake.slices) }
+  if place_of(cake.topping) is some(place) {
+    @sessions[place] = fresh
+  } else {
+    @sessions.push(fresh)
+  }
 }
 
-pub fn end() { @session = none }
+pub fn end(topping: Topping) { @sessions.retain(it => it.topping != topping) }
 
 // Pressing the player's own fork is a tap, as long as its part is slow enough to be a beat.
 pub fn press(grip: forks.Grip, topping: Topping, time: F64) {
-  if is_mine(topping) and @zone == :beat { tap(time) } else { forks.press(grip, topping) }
+  if can_tap(topping) { tap(topping, time) } else { forks.press(grip, topping) }
 }
 
-pub fn tap(time: F64) {
+pub fn tap(topping: Topping, time: F64) {
   // A tap is judged by where the spindle was at that very time, and by how fast it was turning.
   claim before Attempt.tap(_, judged_position, judged_speed) {
     last Spindle.position_at(shaft, time) returned judged_position
@@ -48,12 +73,19 @@ pub fn tap(time: F64) {
   // Every tap is at a speed for which Attempt.tap is proved to give the right error.
   claim before Attempt.tap(_, _, judged_speed) { 0.001 <= judged_speed <= 10.0 }
 
-  claim Attempt.tap.calls.size == if old (@session is not none and @zone == :beat) { 1 } else { 0 }
-
-  if @zone != :beat { return }
-  (position, speed) = (motion.shaft.position_at(time), motion.speed)
-  if edit @session is some(now) {
-    now.attempt.tap(position, speed)
-    now.tapped_at = time
+  spec is_a_beat = any part in old @sessions {
+    part.topping == topping and tempo.zone(old motion.speed * F64(part.attempt.slices)) == :beat
   }
+
+  claim Attempt.tap.calls.size == if is_a_beat { 1 } else { 0 }
+
+  // Her other part is left just as it was. Its marks, tally and streak come from nothing else.
+  claim @sessions.size == old @sessions.size
+  claim every i, was in old @sessions { was.topping == topping or identical(@sessions[i], was) }
+
+  place = @sessions.find_where(it => it.topping == topping and it.zone() == :beat) else return
+  (position, speed) = (motion.shaft.position_at(time), motion.speed)
+  edit session = @sessions[place]
+  session.attempt.tap(position, speed)
+  session.tapped_at = time
 }

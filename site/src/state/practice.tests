@@ -104,12 +104,14 @@ test "cutting the player's pancake wipes its plate, and removing it ends her tur
   expect tab.count(css(".report")) == 0
 }
 
-test "taking over another part hands the first one back" {
+test "taking over another part keeps the first, and lets go of the new one's key" {
   tab = take_over_strawberry()
   tap_after(tab, [500])
   tab.key_down("a")
   tab.click("Tap Blueberry")
-  expect sounding() == [4] and mark_count(tab) == 0
+  expect sounding() == [3] and mark_count(tab) == 1
+  tab.click("Pin Blueberry")
+  expect sounding() == []
 }
 
 test "taps count only while the part is a beat" {

@@ -17,8 +17,8 @@ pub view Coach() {
 
 fn hint(has_keys: Bool) -> Text {
   if band.zone == :still { return "The spindle is at rest. Wind the crank to start it." }
-  if practice.session is some(session) {
-    if practice.zone != :beat {
+  if practice.sessions.last() is some(session) {
+    if session.zone() != :beat {
       return "That’s too fast to tap. Ease to a beat, or hand the part back."
     }
 

@@ -12,7 +12,7 @@ import ./throttle { Throttle }
 pub view Counter() {
   <section class="counter" aria-label="The spindle">
     <Coach/>
-    if practice.session is some(session) { <p class="verdict">{report.headline(session)}</p> }
+    for session in practice.left_to_right { <p class="verdict">{report.headline(session)}</p> }
     <ul class="stations" tabindex="-1">
       for cake in plates.batch { <Station cake={cake}/> }
       if plates.batch.size < pancakes.most_pancakes {

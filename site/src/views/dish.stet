@@ -39,7 +39,7 @@ pub view Dish(cake: Pancake) {
       <Plate/>
       if motion.blur < 1.0 {
         <g class="turning" transform="rotate({@rotation.to_fixed(1)})">
-          if practice.is_mine(cake.topping) { <Marks slices={cake.slices} spacing={5.5}/> }
+          if practice.is_mine(cake.topping) { <Marks cake={cake} spacing={5.5}/> }
           <Batter topping={cake.topping}/>
           <Slicing pancake={cake}/>
         </g>
@@ -51,7 +51,7 @@ pub view Dish(cake: Pancake) {
         </g>
       }
       <Fork cake={cake} is_down={@is_down}/>
-      if practice.is_mine(cake.topping) and practice.zone == :beat { <TapHere/> }
+      if practice.can_tap(cake.topping) { <TapHere/> }
     </svg>
   </button>
 }

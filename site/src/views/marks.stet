@@ -1,7 +1,8 @@
 // The player's taps, drawn on the rim of a plate. Each turn has a ring, and the latest is
 // outermost.
 import math { tau }
-import ../rules/cuts { Slices }
+import ../rules/cuts
+import ../rules/pancakes { Pancake }
 import ../rules/score { Verdict }
 import ../state/practice
 
@@ -13,16 +14,18 @@ fn point(position: Int, radius: F64) -> Text {
 }
 
 // `spacing` is the distance between two rings.
-pub view Marks(slices: Slices, spacing: F64) {
+pub view Marks(cake: Pancake, spacing: F64) {
+  live marks = practice.marks(cake.topping)
+
   for age in 0..score.turns_shown {
     <circle class="guide" r={outer_ring - spacing * F64(age)}/>
   }
-  for cut in 0..slices {
-    <path class="target" d="M 0 0 L {point(cuts.position_of(cut, slices), 112.0)}"/>
+  for cut in 0..cake.slices {
+    <path class="target" d="M 0 0 L {point(cuts.position_of(cut, cake.slices), 112.0)}"/>
   }
-  for i, mark in practice.marks key i {
+  for i, mark in @marks key i {
     radius = outer_ring - spacing * F64(mark.age)
-    target = cuts.position_of(mark.cut, slices)
+    target = cuts.position_of(mark.cut, cake.slices)
     clockwise = if mark.position > target { 1 } else { 0 }
     spot = point(mark.position, radius)
     <g class="mark {mark.verdict.name}" opacity={1.0 - 0.17 * F64(mark.age)}>

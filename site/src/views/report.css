@@ -1,6 +1,7 @@
 .report { display: flex; flex-wrap: wrap; justify-content: center; align-items: center; gap: 0.6rem 1.2rem; padding-block: 0.5rem; }
 
-.still-plate { flex: none; width: 12.5rem; outline-offset: 0; height: auto; padding: 0; border-radius: 50%; touch-action: manipulation; }
+/* A finger on each plate is two taps, and not a pinch. */
+.still-plate { flex: none; width: 12.5rem; outline-offset: 0; height: auto; padding: 0; border-radius: 50%; touch-action: pan-y; }
 .still-plate:active { scale: 0.985; }
 .still-plate svg { display: block; width: 100%; height: auto; }
 

@@ -1,6 +1,6 @@
-// A still copy of the player's plate, and what its marks add up to.
+// A still copy of one of the player's plates, and what its marks add up to.
 import ../rules/pancakes { Pancake }
-import ../rules/score { Verdict }
+import ../rules/score { Mark, Verdict }
 import ../state/band
 import ../state/practice { Session }
 import ./marks { Marks, Symbol }
@@ -11,22 +11,23 @@ const least_lean_ms = 15.0
 
 pub view Report(session: Session) {
   live cake = Pancake { topping: session.topping, slices: session.attempt.slices }
+  live marks = score.marks(session.attempt)
   live streak = score.streak(session.attempt)
   live owner: HtmlName = "owner-{session.topping.name}"
 
   <section class="panel report" id="report-{session.topping.name}" aria-labelledby={@owner}>
-    <StillPlate key={@cake.topping} cake={@cake}/>
+    <StillPlate cake={@cake}/>
     <div class="figures">
       <p class="owner" id={@owner} style.color={session.topping.color}>
         "{session.topping.label} "<kbd>{session.topping.letter}</kbd>
       </p>
       <h2>{headline(session)}</h2>
-      <p class="advice">{advice()}</p>
-      <Tally/>
+      <p class="advice">{advice(@marks)}</p>
+      <Tally marks={@marks}/>
       <p class="streak">"Streak: {@streak.current}. Best: {@streak.best}."</p>
       <div class="row">
         <button class="small" aria-describedby={@owner} on.click={wipe(@cake)}>"Wipe the plate"</button>
-        <button class="small" aria-describedby={@owner} on.click={band.hand_back()}>"Hand it back"</button>
+        <button class="small" aria-describedby={@owner} on.click={band.hand_back(session.topping)}>"Hand it back"</button>
       </div>
     </div>
   </section>
@@ -45,33 +46,33 @@ view StillPlate(cake: Pancake) {
     aria-label="Tap"
     aria-describedby="owner-{cake.topping.name}"
     autofocus
-    on.pointerdown={if event.button == 0 { practice.tap(event.time_stamp) }}
+    on.pointerdown={if event.button == 0 { practice.tap(cake.topping, event.time_stamp) }}
     on.keydown={
-      if event.key is " " | "Enter" and not event.repeat { practice.tap(event.time_stamp) }
+      if event.key is " " | "Enter" and not event.repeat { practice.tap(cake.topping, event.time_stamp) }
     }
   >
     <svg viewBox="-120 -120 242 246" aria-hidden="true" style.color={cake.topping.color}>
       <Plate/>
-      <Marks slices={cake.slices} spacing={12.0}/>
+      <Marks cake={cake} spacing={12.0}/>
       <g transform="scale(0.72)"><Batter topping={cake.topping}/><Slicing pancake={cake}/></g>
     </svg>
   </button>
 }
 
-view Tally() {
+view Tally(marks: [Mark]) {
   <ul class="tally" aria-label="The last {score.turns_shown} turns">
     for verdict in Verdict.all {
       <li>
         <svg viewBox="-7 -7 14 14" aria-hidden="true"><Symbol verdict={verdict}/></svg>
-        "{verdict.label} "<b>"{practice.marks.count(mark => mark.verdict == verdict)}"</b>
+        "{verdict.label} "<b>"{marks.count(mark => mark.verdict == verdict)}"</b>
       </li>
     }
   </ul>
 }
 
 pub fn headline(session: Session) -> Text {
-  if practice.zone == :still { return "Crank it to carry on" }
-  if practice.zone != :beat { return "Too fast to tap" }
+  if session.zone() == :still { return "Crank it to carry on" }
+  if session.zone() != :beat { return "Too fast to tap" }
   tap = session.attempt.taps.last() else return "Your turn"
   mark = score.mark_of(tap)
   match mark.verdict {
@@ -82,8 +83,8 @@ pub fn headline(session: Session) -> Text {
   }
 }
 
-fn advice() -> Text {
-  averages = score.averages(practice.marks)
+fn advice(marks: [Mark]) -> Text {
+  averages = score.averages(marks)
     else return "Each tap leaves a mark. Within {score.tolerance_ms} ms of a cut is on time."
 
   summary = "In the last {score.turns_shown} turns, you were {averages.error_ms.to_fixed(0)} ms off on average."

@@ -74,7 +74,7 @@ view Switches(cake: Pancake) {
       aria-label="Tap {cake.topping.label}"
       aria-pressed={@is_mine}
       data-tip="Play this part yourself"
-      on.click={if @is_mine { band.hand_back() } else { take_over(cake) }}
+      on.click={if @is_mine { band.hand_back(cake.topping) } else { take_over(cake) }}
     >
       <Icon name={icons.pointer}/>"Tap"
     </button>
