@@ -1,4 +1,5 @@
 // A line that suggests what to try next.
+import ../rules/pancakes { Topping }
 import ../rules/ratios
 import ../state/band
 import ../state/forks
@@ -17,13 +18,9 @@ pub view Coach() {
 
 fn hint(has_keys: Bool) -> Text {
   if band.zone == :still { return "The spindle is at rest. Wind the crank to start it." }
-  if practice.sessions.last() is some(session) {
-    if session.zone() != :beat {
-      return "That’s too fast to tap. Ease to a beat, or hand the part back."
-    }
-
-    target = if has_keys { session.topping.letter } else { "your plate" }
-    return "Tap {target} as each cut meets the fork. Pin it to hear the part as a guide."
+  if practice.left_to_right is [only] { return one_part_hint(only.topping, has_keys) }
+  if practice.left_to_right is [left, right] {
+    return two_part_hint(left.topping, right.topping, has_keys)
   }
 
   // On a touch screen the sound can't start until a finger has lifted, so a pin comes first.
@@ -40,6 +37,24 @@ fn hint(has_keys: Bool) -> Text {
   }
 
   speed_hint()
+}
+
+fn one_part_hint(mine: Topping, has_keys: Bool) -> Text {
+  if not practice.can_tap(mine) {
+    return "That’s too fast to tap. Ease to a beat, or hand the part back."
+  }
+
+  target = if has_keys { mine.letter } else { "your plate" }
+  "Tap {target} as each cut meets the fork. Pin it to hear the part as a guide."
+}
+
+fn two_part_hint(left: Topping, right: Topping, has_keys: Bool) -> Text {
+  match [left, right].filter(it => not practice.can_tap(it)) {
+    [] if has_keys => "Tap {left.letter} and {right.letter} as their cuts meet the forks. Pin a part to hear it as a guide."
+    [] => "Tap both plates, {left.label} and {right.label}, as their cuts meet the forks."
+    [one] => "{one.label} is too fast to tap. Ease to a beat, or hand that part back."
+    else => "Both parts are too fast to tap. Ease to a beat, or hand them back."
+  }
 }
 
 fn speed_hint() -> Str {

@@ -104,3 +104,31 @@ test "while a part is taken over, the coach and the headline agree" {
 
   expect headlines.size == 3
 }
+
+test "with two parts, the coach names both keys, or else whichever part is too fast" {
+  tab = open_tab("/?slices=16-4-1")
+  tab.click("Tap Kiwi")
+  tab.click("Tap Blueberry")
+  var said = List<Text>()
+  for pace in ["0.3", "1", "1.5", "0"] {
+    tab.type("Speed", pace)
+    said.push(tab.texts(css(".coach, .report h2")).join(" | "))
+  }
+
+  expect said == [
+    "Tap A and D as their cuts meet the forks. Pin a part to hear it as a guide. | Your turn | Your turn",
+    "Blueberry is too fast to tap. Ease to a beat, or hand that part back. | Too fast to tap | Your turn",
+    "Both parts are too fast to tap. Ease to a beat, or hand them back. | Too fast to tap | Too fast to tap",
+    "The spindle is at rest. Wind the crank to start it. | Crank it to carry on | Crank it to carry on",
+  ]
+}
+
+test "on a touch screen, the coach names both plates" {
+  tab = open_blank_tab()
+  tab.add_touch_screen()
+  tab.visit("/")
+  tab.tap("Tap Strawberry")
+  tab.tap("Tap Blueberry")
+  expect tab.texts(css(".coach"))
+    == ["Tap both plates, Blueberry and Strawberry, as their cuts meet the forks."]
+}
