@@ -36,6 +36,9 @@ h1 { font-size: clamp(1.5rem, 4vw, 1.9rem); font-weight: 700; letter-spacing: -0
 
 .panels { display: grid; grid-template-columns: repeat(auto-fit, minmax(min(100%, 27rem), 1fr)); gap: 0.8rem; }
 
+/* Two reports take the row next to the pancakes, and the timeline goes under them. */
+.two-parts > #rhythm { grid-column: 1 / -1; order: 1; }
+
 .panel {
   display: grid;
   grid-template-columns: minmax(0, 1fr);

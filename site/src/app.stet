@@ -38,7 +38,7 @@ view Page() {
     <Masthead/>
     <Menu/>
     <Counter/>
-    <div class="panels">
+    <div class="panels" class.two-parts={practice.sessions.size == 2}>
       <Timeline/>
       for session in practice.left_to_right { <Report session={session}/> }
       if practice.sessions.is_empty() { <Chord/> }

@@ -45,6 +45,7 @@ test "the page fits a phone, a tablet and a laptop" {
   tab = open_tab(each("/", "/?slices=12-13-14-15-16"))
   tab.set_frame_rate(4)
   tab.click("Tap Strawberry")
+  if each(false, true) { tab.click("Tap Blueberry") }
   for width in [360, 820, 1280] {
     tab.resize(width, 800)
     expect not tab.overflows_horizontally(css("html, .counter, .station, .panel"))

@@ -35,20 +35,25 @@
   color: var(--syrup);
 }
 
-.verdict {
+.verdicts {
   display: none;
-  max-width: none;
   margin: -0.3rem 0 0.3rem;
   background: var(--paper);
   color: var(--syrup);
-  font: 700 1.1rem/2rem var(--font-heading);
   text-align: center;
-  white-space: nowrap;
 }
+
+.verdicts > div { flex: 1 1 0; }
+.verdicts b { font-size: 0.8rem; line-height: 1rem; }
+.verdict { max-width: none; margin: 0; font: 700 1.1rem/2rem var(--font-heading); white-space: nowrap; }
+
+/* Half the width leaves the longest verdict two lines, which mustn't move the plates. */
+.two > div { display: grid; align-content: center; height: 3.2rem; }
+.two .verdict { font-size: 1rem; line-height: 1; white-space: normal; }
 
 /* A small screen can't show the report along with the pancakes, so its headline is repeated here. */
 @media (max-width: 50rem), (max-height: 34rem) {
-  .verdict { display: block; }
+  .verdicts { display: flex; }
 }
 
 .stations {

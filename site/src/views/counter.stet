@@ -12,7 +12,7 @@ import ./throttle { Throttle }
 pub view Counter() {
   <section class="counter" aria-label="The spindle">
     <Coach/>
-    for session in practice.left_to_right { <p class="verdict">{report.headline(session)}</p> }
+    if not practice.sessions.is_empty() { <Verdicts/> }
     <ul class="stations" tabindex="-1">
       for cake in plates.batch { <Station cake={cake}/> }
       if plates.batch.size < pancakes.most_pancakes {
@@ -26,4 +26,19 @@ pub view Counter() {
     </ul>
     <Throttle/>
   </section>
+}
+
+view Verdicts() {
+  live are_two = practice.sessions.size == 2
+
+  <div class="verdicts" class.two={@are_two}>
+    for session in practice.left_to_right {
+      <div>
+        if @are_two {
+          <b style.color={session.topping.color}>{session.topping.label}</b>
+        }
+        <p class="verdict">{report.headline(session)}</p>
+      </div>
+    }
+  </div>
 }

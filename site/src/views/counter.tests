@@ -57,3 +57,39 @@ test "a window that's too short for both the hint and her pancake shows the panc
   tab.tap("Tap Fig")
   expect is_in_view(tab, "Fig fork", 375) and tab.has_text(css("#station-fig .dish"), "Tap here")
 }
+
+test "on a phone with two pancakes, both turning plates and both verdicts are in view after Tap" {
+  set_time_limit(120s)
+  (width, height) = each((390, 800), (320, 568), (844, 390))
+  tab = open_on_phone("/", width, height)
+  tab.tap("Tap Strawberry")
+  tab.tap("Tap Blueberry")
+  plates = tab.bounding_boxes(css(".station .dish"))
+  wait(400ms)
+  for label in ["Strawberry", "Blueberry", "Blueberry"] { tab.tap("{label} fork") }
+
+  expect tab.texts(css(".verdicts :is(b, p)"))
+    == ["Blueberry", "That cut was already tapped", "Strawberry", "100 ms early"]
+  shown = ["Blueberry fork", "Strawberry fork", css(".coach"), css(".verdicts")]
+  expect shown.filter(target => not is_in_view(tab, target, height)) == []
+  expect tab.texts(css(".tap-here")).size == 2
+  expect tab.bounding_boxes(css(".station .dish")) == plates
+}
+
+test "at 1280 by 800, both turning plates, still plates and tallies show without scrolling" {
+  set_time_limit(120s)
+  tab = open_blank_tab()
+  tab.resize(1280, 800)
+  tab.visit(each("/", "/?slices=3-4-5-6-16"))
+  tab.set_frame_rate(4)
+  tab.click("Tap Blueberry")
+  tab.click("Tap Strawberry")
+  wait(400ms)
+  for key in ["a", "a", "s"] { tab.press(key) }
+
+  expect is_in_view(tab, css("h1"), 800)
+  for name in ["blueberry", "strawberry"] {
+    shown = ["#dish-{name}", "#still-{name}", "#report-{name} .tally", "#report-{name} .row"]
+    expect shown.filter(selector => not is_in_view(tab, css(selector), 800)) == []
+  }
+}

@@ -51,10 +51,11 @@ view Knife(cake: Pancake) {
 }
 
 // The still plate takes the focus, which on a small screen scrolls away what she has to follow.
+// If it doesn't all fit, the plate that she has just taken comes first.
 fn take_over(cake: Pancake) {
   band.take_over(cake)
   Window.scroll_into_view("coach")
-  Window.scroll_into_view("dish-{cake.topping.name}")
+  for session in practice.sessions { Window.scroll_into_view("dish-{session.topping.name}") }
 }
 
 view Switches(cake: Pancake) {
