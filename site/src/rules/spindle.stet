@@ -35,18 +35,19 @@ pub type Spindle {
   pub readonly position: Int = 0,
   pub readonly time: F64 = 0.0,
   pub readonly pace: F64,
+  // The speed that goes with the pace. It's kept, since a trip through the gears would round it.
+  geared: F64,
   // In turns, clockwise from the top.
   pub readonly crank_angle: F64 = 0.125,
   drive: Drive = :coasting,
 }
 
-pub fn Spindle.new(speed: F64) -> Spindle { Spindle { pace: pace_for(speed) } }
+pub fn Spindle.new(speed: F64) -> Spindle { Spindle { pace: pace_for(speed), geared: speed } }
 
 pub fn Spindle.speed(self) -> F64 {
   claim result == 0.0 or result >= 0.01
 
-  geared = speed_at(@pace)
-  if geared >= least_speed { geared } else { 0.0 }
+  if @geared >= least_speed { @geared } else { 0.0 }
 }
 
 // A tap comes between two frames, so it can't use the position that was last drawn.
@@ -71,11 +72,11 @@ pub fn Spindle.advance(edit self, now: F64) {
   match @drive {
     :coasting => {}
     :sweeping(to_pace) => {
-      @pace = to_pace.clamp(@pace - sweep_rate * seconds, @pace + sweep_rate * seconds)
+      @turn_crank_at(to_pace.clamp(@pace - sweep_rate * seconds, @pace + sweep_rate * seconds))
     }
     :by_hand(wound, hand_pace) => {
       smoothed = ease(hand_pace, wound / seconds, seconds / hand_seconds)
-      @pace = ease(@pace, smoothed, seconds / flywheel_seconds).clamp(0.0, top_pace)
+      @turn_crank_at(ease(@pace, smoothed, seconds / flywheel_seconds).clamp(0.0, top_pace))
       @drive = :by_hand(0.0, smoothed)
     }
   }
@@ -87,8 +88,22 @@ fn ease(from: F64, to: F64, time_constants: F64) -> F64 {
 
 pub fn Spindle.set_pace(edit self, pace: F64) {
   // Steps that should add up to nothing can leave a rounding error, which would never stop.
-  @pace = pace.round_to(9).clamp(0.0, top_pace)
+  @turn_crank_at(pace.round_to(9).clamp(0.0, top_pace))
   @drive = :coasting
+}
+
+pub fn Spindle.set_speed(edit self, speed: F64) {
+  claim if speed >= 0.01 { @speed() == speed }
+
+  @pace = pace_for(speed)
+  @geared = speed
+  @drive = :coasting
+}
+
+fn Spindle.turn_crank_at(edit self, pace: F64) {
+  if pace == @pace { return }
+  @pace = pace
+  @geared = speed_at(pace)
 }
 
 pub fn Spindle.sweep_to(edit self, speed: F64) {

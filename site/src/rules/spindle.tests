@@ -69,3 +69,17 @@ test "the picture goes back in the same way to a sound that's behind it" {
   spindle.align(Reading { position: 0, time: 120.0 })
   expect cuts.to_turns(spindle.position).is_near(-0.12, 1e-6)
 }
+
+test "a speed that's set is kept exactly, and ends a sweep" {
+  speed = each(0.01, 1.0 / 3.0, 8.0, 130.815)
+  var spindle = Spindle(0.5)
+  spindle.sweep_to(65.0)
+  spindle.set_speed(speed)
+  coast(edit spindle, 1)
+  expect spindle.speed() == speed and speed_at(spindle.pace).is_near(speed, 1e-9)
+
+  // A sweep that has nowhere to go isn't a change of speed.
+  spindle.sweep_to(speed)
+  coast(edit spindle, 1)
+  expect spindle.speed() == speed
+}

@@ -31,7 +31,7 @@ pub fn rate(slices: Int) -> F64 { @speed * F64(slices) }
 
 pub fn set_pace(pace: F64) { @shaft.set_pace(pace) }
 
-pub fn set_speed(wanted_speed: F64) { set_pace(spindle.pace_for(wanted_speed)) }
+pub fn set_speed(wanted_speed: F64) { @shaft.set_speed(wanted_speed) }
 
 pub fn sweep_to(wanted_speed: F64) { @shaft.sweep_to(wanted_speed) }
 
