@@ -58,3 +58,8 @@ pub fn figures(tab: BrowserTab, name: Str) -> List<Text> {
 
 // Whose reports are shown.
 pub fn owners(tab: BrowserTab) -> List<Text> { tab.texts(css(".owner")) }
+
+pub fn set_tempo(tab: BrowserTab, label: Str, text: Str) {
+  tab.type("{label} tempo", text)
+  tab.press("enter")
+}

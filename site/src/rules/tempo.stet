@@ -11,6 +11,12 @@ const middle_c = 261.63
 // A speed goes through the crank's gears and back, so a rate of eight can come out a hair over.
 const rounding_slack = 1e-6
 
+pub const least_bpm = 20
+pub const most_bpm = 480
+
+// A tempo that the player may choose, in clicks a minute.
+pub type Bpm = Int where least_bpm <= it <= most_bpm
+
 pub type Zone = still | beat | purr | pitch
 
 pub fn zone(rate: F64) -> Zone {
@@ -36,6 +42,18 @@ pub fn describe(rate: F64) -> Text {
     :purr => "{rate.to_fixed(0)} a second"
     :pitch => "{harmony.nearest_note(rate)} · {rate.to_fixed(0)} Hz"
   }
+}
+
+pub fn parse_bpm(text: Str) -> Bpm? { Bpm.of(try text.trim().to_int()) }
+
+// The speed at which a pancake clicks at this tempo.
+pub fn speed_for(bpm: Bpm, slices: Slices) -> F64 {
+  claim (result * F64(slices) * 60.0 - F64(bpm)).abs() <= 1e-9
+
+  // No tempo is too fast to tap, or so slow that the spindle would be at rest.
+  claim zone(result * F64(slices)) == :beat and result >= 0.01
+
+  F64(bpm) / 60.0 / F64(slices)
 }
 
 // The busiest pancake plays 120 beats a minute, unless a turn would then take under two seconds.

@@ -20,3 +20,18 @@ test "the busiest pancake sets a beat's speed, and the lowest a chord's, whereve
   expect describe(beat_speed([5, 16, 4, 6]) * 16.0) == "120 bpm"
   expect describe(chord_speed([5, 16, 4, 6]) * 4.0) == "C4 · 262 Hz"
 }
+
+test "a tempo is a whole number from 20 to 480" {
+  expect ["20", " 60 ", "480"].map(parse_bpm) == [some(20), some(60), some(480)]
+  for text in ["19", "481", "60.5", "-60", "6 0", "1e2", "60 bpm", "fast", "", "9".repeat(30)] {
+    expect (text, parse_bpm(text)) == (text, none)
+  }
+}
+
+test "every tempo reads back as it was typed, on any pancake" {
+  for slices in 1..=16 {
+    for bpm in 20..=480 {
+      expect describe(speed_for(bpm, slices) * F64(slices)) == "{bpm} bpm"
+    }
+  }
+}

@@ -42,6 +42,8 @@ fn run(shortcut: Shortcut) {
 }
 
 pub fn key_down(event: KeyEvent) {
+  // The listener would still take Escape from a field.
+  if event.in_text_field { return }
   shortcut = @listener.press(event, commands) else return work_fork(event)
   if not event.repeat or shortcut is :faster | :slower { run(shortcut) }
 }

@@ -57,7 +57,7 @@
 }
 
 .stations {
-  --dish-height: min(clamp(12rem, 100svh - 35rem, 20rem), var(--widest-dish));
+  --dish-height: min(clamp(12rem, 100svh - 35.5rem, 20rem), var(--widest-dish));
   --widest-dish: 29vw;
   display: flex;
   margin: 0;

@@ -8,8 +8,6 @@
   gap: 0.4rem;
 }
 
-.rate { margin: -0.2rem 0 0; color: var(--counter-muted); font-size: 0.85rem; font-variant-numeric: tabular-nums; }
-
 .switches { display: flex; gap: 0.3rem; }
 .switches button { gap: 0.25rem; padding: 0 0.6rem; }
 

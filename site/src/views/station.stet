@@ -2,19 +2,18 @@
 import icons { Icon }
 import ../rules/cuts
 import ../rules/pancakes { Pancake }
-import ../rules/tempo
 import ../state/band
 import ../state/forks
-import ../state/motion
 import ../state/plates
 import ../state/practice
 import ./dish { Dish }
+import ./tempo_field { Tempo }
 
 pub view Station(cake: Pancake) {
   <li class="station" id="station-{cake.topping.name}" style.--topping={cake.topping.color}>
     <Dish cake={cake}/>
     <Knife cake={cake}/>
-    <p class="rate">{tempo.describe(motion.rate(cake.slices))}</p>
+    <Tempo cake={cake}/>
     <Switches cake={cake}/>
     if plates.batch.size > 1 {
       <button
