@@ -53,6 +53,13 @@ pub spec fn distance(position: Int, cut: Int, slices: Slices) -> Int {
   max(position * slices - cut * ticks_per_turn, cut * ticks_per_turn - position * slices)
 }
 
+// Turns are numbered from 0, and each begins on its starting line.
+pub fn turn_at(position: Int) -> Int {
+  claim result * ticks_per_turn <= position < (result + 1) * ticks_per_turn
+
+  position.floor_div(ticks_per_turn)
+}
+
 pub fn to_turns(ticks: Int) -> F64 { F64(ticks) / F64(ticks_per_turn) }
 
 pub fn to_ticks(turns: F64) -> Int {
