@@ -3,7 +3,9 @@ import widgets/tooltips
 import ./rules/drum
 import ./rules/synth
 import ./rules/taps
+import ./state/climbing
 import ./state/keys
+import ./state/motion
 import ./state/practice
 import ./state/speaker { Speaker, WebAudio }
 import ./views/chord { Chord }
@@ -21,6 +23,9 @@ with Speaker = WebAudio {}
 claim never uses drum.Ring.strike except [drum.Drum.click]
 claim never uses drum.Drum.click except [synth.Synth.fill, synth.Synth.obey]
 claim never uses taps.Attempt.tap except [practice.tap]
+
+// Nor around the one whose claims say when Climb raises the speed.
+claim never uses motion.climb_to except [climbing.step_up_if_earned]
 
 view Page() {
   // A browser allows sound as a mouse goes down, but only as a finger lifts.

@@ -1,6 +1,7 @@
 // Keeps the spindle turning.
 import ../rules/cuts
 import ../rules/spindle { Spindle }
+import ./climbing
 
 pub var shaft = Spindle(0.5)
 
@@ -9,6 +10,8 @@ var hand: Int? = none
 
 // In turns a second.
 pub live speed = @shaft.speed()
+
+pub live current_turn = cuts.turn_at(@shaft.position)
 
 // How far the spindle is into its current turn, from 0 to 1.
 pub live phase = cuts.to_turns(@shaft.position.floor_mod(cuts.ticks_per_turn))
@@ -20,8 +23,15 @@ pub live blur = ((@speed - 1.5) / 3.0).clamp(0.0, 1.0)
 task turn {
   loop {
     now = await Window.next_frame()
-    @shaft.advance(now)
+    change((edit it) => it.advance(now))
   }
+}
+
+// A change of speed that the player makes, even by a sweep or the crank, ends her run of clean turns.
+fn change(how: fn(edit Spindle)) {
+  before = @speed
+  how(edit @shaft)
+  if @speed != before { climbing.start_over() }
 }
 
 pub fn align(reading: spindle.Reading) { @shaft.align(reading) }
@@ -29,9 +39,12 @@ pub fn align(reading: spindle.Reading) { @shaft.align(reading) }
 // In clicks a second.
 pub fn rate(slices: Int) -> F64 { @speed * F64(slices) }
 
-pub fn set_pace(pace: F64) { @shaft.set_pace(pace) }
+pub fn set_pace(pace: F64) { change((edit it) => it.set_pace(pace)) }
 
-pub fn set_speed(wanted_speed: F64) { @shaft.set_speed(wanted_speed) }
+pub fn set_speed(wanted_speed: F64) { change((edit it) => it.set_speed(wanted_speed)) }
+
+// This is Climb's own change of speed, and not hers.
+pub fn climb_to(wanted_speed: F64) { @shaft.set_speed(wanted_speed) }
 
 pub fn sweep_to(wanted_speed: F64) { @shaft.sweep_to(wanted_speed) }
 
@@ -47,5 +60,5 @@ pub fn move_crank(pointer: Int, angle: F64) {
 pub fn release_crank(pointer: Int) {
   if @hand != pointer { return }
   @hand = none
-  @shaft.release_crank()
+  change((edit it) => it.release_crank())
 }

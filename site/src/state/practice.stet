@@ -4,6 +4,7 @@ import ../rules/score { Mark }
 import ../rules/spindle { Spindle }
 import ../rules/taps { Attempt }
 import ../rules/tempo { Zone }
+import ./climbing
 import ./forks
 import ./motion
 
@@ -54,9 +55,14 @@ pub fn begin(cake: Pancake) {
   } else {
     @sessions.push(fresh)
   }
+
+  climbing.start_over()
 }
 
-pub fn end(topping: Topping) { @sessions.retain(it => it.topping != topping) }
+pub fn end(topping: Topping) {
+  _ = @sessions.remove(place_of(topping) else return)
+  climbing.start_over()
+}
 
 // Pressing the player's own fork is a tap, as long as its part is slow enough to be a beat.
 pub fn press(grip: forks.Grip, topping: Topping, time: F64) {

@@ -1,0 +1,214 @@
+// Three against four opens at 90 and 120 bpm, where a turn takes 2,000 ms.
+import test_tabs { BrowserTab, css, open_tab, role, wait }
+import ../helpers { FakeSpeaker, figures, play, rates, set_tempo, take_both_parts }
+import ./speaker { Speaker }
+
+with test_tabs, Speaker = FakeSpeaker {}
+
+// A tap at every cut of a part, for some turns from a starting line. The times are in ms.
+fn in_time(key: Str, slices: Int, from: F64, turn_ms: F64, turns: Int) -> List<(Int, Text)> {
+  List.filled_by(slices * turns, cut => {
+    ((from + turn_ms * F64(cut) / F64(slices)).round().to_int_clamped(), Text(key))
+  })
+}
+
+fn both_in_time(from: F64, turn_ms: F64, turns: Int) -> List<(Int, Text)> {
+  in_time("a", 3, from, turn_ms, turns) + in_time("s", 4, from, turn_ms, turns)
+}
+
+fn start_climbing() -> BrowserTab {
+  tab = take_both_parts()
+  tab.click("Climb")
+  tab
+}
+
+fn progress(tab: BrowserTab) -> Text { tab.texts(css("#clean-turns, .rate")).join(", ") }
+
+test "Climb is there while she has a part, and starts off each time" {
+  tab = open_tab("/?slices=4-5-6")
+  switch = role(:switch, "Climb")
+  expect tab.count(switch) == 0
+  tab.click("Tap Blueberry")
+  expect not tab.is_checked(switch) and not tab.is_visible("Clean turns: 0 of 4.")
+  tab.click(switch)
+  tab.press("space")
+  expect tab.count(css(".report .mark")) == 1
+  for label in ["Tap Strawberry", "Tap Kiwi", "Tap Strawberry"] { tab.click(label) }
+
+  expect tab.is_checked(switch) and tab.is_visible("Clean turns: 0 of 4.")
+  tab.click(each("Hand it back", "Remove Kiwi", "Hemiola 2:3", "Spin up to a chord"))
+  expect tab.count(switch) == 0
+  tab.click("Tap Blueberry")
+  expect not tab.is_checked(switch)
+}
+
+test "four clean turns raise her busiest part by 4 bpm, and the others follow" {
+  set_time_limit(120s)
+  tab = start_climbing()
+  play(tab, both_in_time(2000.0, 2000.0, 4), 0, 9900)
+  expect progress(tab) == "90 bpm, 120 bpm, Clean turns: 3 of 4."
+  wait(200ms)
+  expect progress(tab) == "93 bpm, 124 bpm, Clean turns: 0 of 4."
+  expect figures(tab, "blueberry") == ["On time", "On time 12", "Streak: 12. Best: 12."]
+  expect figures(tab, "strawberry") == ["On time", "On time 16", "Streak: 16. Best: 16."]
+}
+
+test "the turn that begins at a step up counts toward the next" {
+  set_time_limit(120s)
+  tab = start_climbing()
+
+  // A sweep that has ended mustn't pull the speed back.
+  tab.click("Ease to a beat")
+  taps = both_in_time(2000.0, 2000.0, 4) + both_in_time(10_000.0, 240_000.0 / 124.0, 4)
+  play(tab, taps, 0, 12_100)
+  expect progress(tab) == "93 bpm, 124 bpm, Clean turns: 1 of 4."
+  play(tab, taps, 12_100, 17_800)
+  expect progress(tab) == "96 bpm, 128 bpm, Clean turns: 0 of 4."
+  expect figures(tab, "strawberry") == ["On time", "On time 16", "Streak: 32. Best: 32."]
+}
+
+test "an extra tap spoils its turn, which is judged at the line that ends it" {
+  set_time_limit(120s)
+  tab = start_climbing()
+  taps = both_in_time(2000.0, 2000.0, 4) + [(4800, Text("a"))]
+  play(tab, taps, 0, 5900)
+  expect tab.is_visible("Clean turns: 1 of 4.")
+  play(tab, taps, 5900, 6100)
+  expect tab.is_visible("Clean turns: 0 of 4.")
+  play(tab, taps, 6100, 10_100)
+  expect progress(tab) == "90 bpm, 120 bpm, Clean turns: 2 of 4."
+}
+
+test "one hand's clean turns don't count without the other's, and none do while Climb is off" {
+  set_time_limit(120s)
+  tab = take_both_parts()
+  keys = each("a", "s", "as")
+  if keys != "as" { tab.click("Climb") }
+  play(tab, both_in_time(2000.0, 2000.0, 4).filter(it => keys.contains(it.1)), 0, 10_100)
+  if keys == "as" { tab.click("Climb") }
+  expect progress(tab) == "90 bpm, 120 bpm, Clean turns: 0 of 4."
+}
+
+test "Climb stops at 480 bpm, where her taps are still judged" {
+  set_time_limit(120s)
+  tab = open_tab("/")
+  tab.set_frame_rate(20)
+  tab.click("Tap Strawberry")
+  set_tempo(tab, "Strawberry", "478")
+  tab.click("Climb")
+
+  // A turn takes 502 ms, and then 500.
+  turn_ms = 240_000.0 / 478.0
+  taps = in_time("s", 4, turn_ms, turn_ms, 4) + in_time("s", 4, 5.0 * turn_ms, 500.0, 4)
+  var seen = List<Text>()
+  for (from, to) in [(0, 2450), (2450, 2600), (2600, 4450), (4450, 4600)] {
+    play(tab, taps, from, to)
+    seen.push(progress(tab))
+  }
+
+  expect seen == [
+    "359 bpm, 478 bpm, Clean turns: 3 of 4.", "360 bpm, 480 bpm, Clean turns: 0 of 4.",
+    "360 bpm, 480 bpm, Clean turns: 3 of 4.", "360 bpm, 480 bpm, Clean turns: 0 of 4.",
+  ]
+
+  expect figures(tab, "strawberry") == ["On time", "On time 16", "Streak: 32. Best: 32."]
+  tab.press("s")
+  expect tab.is_visible("Missed 1")
+}
+
+test "the step is her own busiest part's, and not that of a pancake that isn't hers" {
+  tab = open_tab("/?slices=1-4")
+  tab.set_frame_rate(4)
+  tab.click("Tap Blueberry")
+  set_tempo(tab, "Blueberry", "120")
+  tab.click("Climb")
+  play(tab, in_time("a", 1, 500.0, 500.0, 4), 0, 2800)
+  expect progress(tab) == "124 bpm, 8.3 a second, Clean turns: 0 of 4."
+}
+
+// The button that she presses, or the keys, or the tempo that she types for Blueberry.
+type Move = click(Text) | press(Text) | type_tempo(Text)
+
+// She taps Blueberry's one cut every 500 ms, and makes these moves 100 ms into her third turn. This
+// gives the count just afterward, and after the next two starting lines.
+fn counts_after(moves: [Move], first_moves: [Move] = []) -> Text {
+  tab = open_tab("/?slices=1-1-2")
+  tab.set_frame_rate(4)
+  tab.click("Tap Blueberry")
+  set_tempo(tab, "Blueberry", "120")
+  make(tab, first_moves)
+  tab.click("Climb")
+  taps = in_time("a", 1, 500.0, 500.0, 4) + in_time("s", 1, 500.0, 500.0, 4)
+  play(tab, taps, 0, 1600)
+  expect tab.is_visible("Clean turns: 2 of 4.")
+  make(tab, moves)
+  var counts = tab.texts(css("#clean-turns"))
+  for from in [1600, 2100] {
+    play(tab, taps, from, from + 500)
+    counts += tab.texts(css("#clean-turns"))
+  }
+
+  counts.map(it => it.replace("Clean turns: ", "").replace(" of 4.", "")).join(" ")
+}
+
+fn make(tab: BrowserTab, moves: [Move]) {
+  for move in moves {
+    match move {
+      :click(target) => tab.click(target)
+      :press(key) => tab.press(key)
+      :type_tempo(text) => set_tempo(tab, "Blueberry", text)
+    }
+  }
+}
+
+test "switching Climb on, a new speed or a new part starts the count again from the next turn" {
+  set_time_limit(120s)
+  moves: List<Move> = each(
+    [:click("Climb"), :click("Climb")],
+    [:type_tempo("121")],
+    [:press("right"), :press("left")],
+    [:click("Tap Strawberry")],
+  )
+
+  expect counts_after(moves) == "0 0 1"
+}
+
+test "so does handing back, removing, recutting or wiping either part" {
+  set_time_limit(120s)
+  moves: List<Move> = each(
+    [:click("Tap Strawberry")],
+    [:click("Remove Strawberry")],
+    [:click("More Strawberry slices"), :click("Fewer Strawberry slices")],
+    [:click(css("#report-strawberry button", text: "Wipe the plate"))],
+  )
+
+  expect counts_after(moves, first_moves: [:click("Tap Strawberry")]) == "0 0 1"
+}
+
+test "the count outlasts a pin, the other pancakes, and a tempo that's refused or the same" {
+  moves: List<Move> = [
+    :click("Pin Blueberry"), :click("More Kiwi slices"), :click("Remove Kiwi"),
+    :click("Add a pancake"), :type_tempo("19"), :type_tempo("120"),
+  ]
+
+  expect counts_after(moves) == "2 3 0"
+}
+
+test "a sweep or a hand on the crank starts the count again" {
+  tab = open_tab("/?slices=1")
+  tab.set_frame_rate(10)
+  tab.click("Tap Blueberry")
+  set_tempo(tab, "Blueberry", "120")
+  tab.click("Climb")
+  play(tab, in_time("a", 1, 500.0, 500.0, 2), 0, 1550)
+  expect tab.is_visible("Clean turns: 2 of 4.")
+  if each(true, false) {
+    tab.click("Ease to a beat")
+  } else {
+    tab.hover(css(".crank"))
+    tab.pointer_down()
+  }
+
+  wait(100ms)
+  expect tab.is_visible("Clean turns: 0 of 4.")
+}
