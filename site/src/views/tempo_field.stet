@@ -2,6 +2,7 @@
 import ../rules/pancakes { Pancake }
 import ../rules/tempo
 import ../state/motion
+import ../state/practice
 
 pub view Tempo(cake: Pancake) {
   var typed = ""
@@ -15,7 +16,10 @@ pub view Tempo(cake: Pancake) {
 
     motion.set_speed(tempo.speed_for(bpm, cake.slices))
     @typed = ""
-    Window.focus("dish-{cake.topping.name}")
+
+    // If she has a part, the next Space should tap it and not hold another pancake's fork.
+    fork = practice.sessions.last()?.topping else cake.topping
+    Window.focus("dish-{fork.name}")
   }
 
   // The field doesn't ask for a numeric keypad, since an iPhone's has no Enter.

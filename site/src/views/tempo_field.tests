@@ -95,3 +95,15 @@ test "a tempo that's too fast for one part leaves the other to be judged" {
   expect figures(tab, "strawberry") == ["Too fast to tap", "Streak: 0. Best: 0."]
   expect figures(tab, "blueberry") == ["46 ms late", "Late 1", "Streak: 0. Best: 0."]
 }
+
+test "after a tempo, Space taps her part, or holds that pancake's fork if she has none" {
+  tab = open_tab("/")
+  set_tempo(tab, "Blueberry", "60")
+  tab.key_down("space")
+  expect sounding() == [3]
+  tab.key_up("space")
+  tab.click("Tap Strawberry")
+  set_tempo(tab, "Blueberry", "70")
+  tab.press("space")
+  expect tab.count(css(".report .mark")) == 1
+}
