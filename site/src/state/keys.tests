@@ -57,3 +57,11 @@ test "a shortcut that's held acts just once, unless it's an arrow" {
   wait(50ms)
   expect (last_orders() != before) == (key is "left" | "right")
 }
+
+test "the help explains two parts, a typed tempo and Climb" {
+  tab = open_tab("/")
+  tab.click("How it works")
+  for words in ["Tap on a second pancake", "from 20 to 480 bpm", "goes up by 4 bpm"] {
+    expect tab.has_text(role(:dialog), words)
+  }
+}

@@ -17,6 +17,23 @@ pub view Help() {
         "fork down. Choose Tap to play a part yourself: its plate then reads like a clock, with "
         "early taps before a cut and late ones after it."
       </p>
+      <p>
+        <b>"Both hands. "</b>
+        "Choose Tap on a second pancake to play two parts, each with its own key and plate. "
+        "A third hands back the one that you’ve had longest."
+      </p>
+      <p>
+        <b>"An exact tempo. "</b>
+        "Type a whole number from 20 to 480 bpm under any pancake, and press Enter. "
+        "It clicks at just that rate, and the others follow."
+      </p>
+      <p>
+        <b>"Climb. "</b>
+        "While you have a part, switch on Climb to speed up as it comes right. A turn is clean if "
+        "you tap every one of your cuts on time, with no extra taps. After four in a row, your "
+        "part with the most slices goes up by 4 bpm, as far as 480. Changing the speed or one of "
+        "your parts starts the count again."
+      </p>
       <shortcuts.Sheet commands={keys.commands}/>
       <button class="primary" on.click={keys.show_help(false)}>"Back to breakfast"</button>
     </div>
