@@ -27,7 +27,8 @@ task turn {
   }
 }
 
-// A change of speed that the player makes, even by a sweep or the crank, ends her run of clean turns.
+// A change of speed that the player makes, even by a sweep or the crank, ends her run of clean
+// turns.
 fn change(how: fn(edit Spindle)) {
   before = @speed
   how(edit @shaft)

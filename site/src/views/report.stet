@@ -26,8 +26,12 @@ pub view Report(session: Session) {
       <Tally marks={@marks}/>
       <p class="streak">"Streak: {@streak.current}. Best: {@streak.best}."</p>
       <div class="row">
-        <button class="small" aria-describedby={@owner} on.click={wipe(@cake)}>"Wipe the plate"</button>
-        <button class="small" aria-describedby={@owner} on.click={band.hand_back(session.topping)}>"Hand it back"</button>
+        <button class="small" aria-describedby={@owner} on.click={wipe(@cake)}>
+          "Wipe the plate"
+        </button>
+        <button class="small" aria-describedby={@owner} on.click={band.hand_back(session.topping)}>
+          "Hand it back"
+        </button>
       </div>
     </div>
   </section>
@@ -48,7 +52,9 @@ view StillPlate(cake: Pancake) {
     autofocus
     on.pointerdown={if event.button == 0 { practice.tap(cake.topping, event.time_stamp) }}
     on.keydown={
-      if event.key is " " | "Enter" and not event.repeat { practice.tap(cake.topping, event.time_stamp) }
+      if event.key is " " | "Enter" and not event.repeat {
+        practice.tap(cake.topping, event.time_stamp)
+      }
     }
   >
     <svg viewBox="-120 -120 242 246" aria-hidden="true" style.color={cake.topping.color}>

@@ -33,13 +33,20 @@ pub view Throttle() {
 // The focus goes to her plate, so that the next Space is a tap and doesn't switch Climb off.
 fn switch_climb(is_on: Bool) {
   climbing.switch(is_on)
-  if is_on and practice.sessions.last() is some(newest) { Window.focus("dish-{newest.topping.name}") }
+  if is_on and practice.sessions.last() is some(newest) {
+    Window.focus("dish-{newest.topping.name}")
+  }
 }
 
 view Climb() {
   <div class="climb">
     <label data-tip="Go up {climb.step_bpm} bpm after {climb.turns_needed} clean turns">
-      <input type="checkbox" role="switch" checked={climbing.is_on} on.change={switch_climb(checked)}/>
+      <input
+        type="checkbox"
+        role="switch"
+        checked={climbing.is_on}
+        on.change={switch_climb(checked)}
+      />
       "Climb"
     </label>
     if climbing.is_on {
