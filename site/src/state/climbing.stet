@@ -1,5 +1,7 @@
 // Climb, which speeds the spindle up as the player gets her parts right.
 import ../rules/climb
+import ../rules/cuts
+import ../rules/tempo
 import ./motion
 import ./practice
 
@@ -27,6 +29,33 @@ pub fn switch(is_wanted: Bool) {
 pub fn start_over() { switch(@is_on and not practice.sessions.is_empty()) }
 
 pub fn step_up_if_earned() {
+  spec was = (old motion.shaft).speed()
+  spec line = cuts.turn_at(old motion.shaft.position)
+  spec is_earned = old @first_turn is some(first)
+    and first <= line - 4
+    and not (old practice.sessions).is_empty()
+    and every part in old practice.sessions {
+      every turn in line - 4..line { climb.was_clean(turn, part.attempt) }
+    }
+
+  // The speed changes only after four clean turns in a row, and then the count starts again.
+  claim if is_earned { @first_turn == line } else { motion.shaft.speed() == was }
+
+  // The step is that of her part with the most slices.
+  claim every part in practice.sessions {
+    is_busiest = every other in practice.sessions { other.attempt.slices <= part.attempt.slices }
+    if is_earned and is_busiest and was > 0.0 {
+      motion.shaft.speed() == climb.faster(was, part.attempt.slices)
+    }
+  }
+
+  // It never slows down, or makes a part of hers too fast to tap.
+  claim motion.shaft.speed() >= was
+  claim every part in practice.sessions {
+    slices = F64(part.attempt.slices)
+    if tempo.zone(was * slices) == :beat { tempo.zone(motion.shaft.speed() * slices) == :beat }
+  }
+
   if @clean_turns < climb.turns_needed { return }
   busiest = practice.sessions.map(it => it.attempt.slices).max() else return
   motion.climb_to(climb.faster(motion.speed, busiest))
