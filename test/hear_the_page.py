@@ -122,11 +122,52 @@ def the_sound_joins_the_spindle_where_it_is_each_time_that_it_starts(tab):
         tab.run("ear.audio.suspend().then(() => ear.frames(10))")
 
 
+def two_keys_at_the_same_instant_both_sound(tab):
+    tab.visit("/")
+    tab.press("x")
+    for label in ["Tap Blueberry", "Tap Strawberry", "Pin Strawberry"]:
+        click(tab, label)
+        tab.run("ear.frames(2)")
+
+    # Blueberry's drum rings at 205 Hz, and Strawberry's at 340.
+    heard = {}
+    for keys in ["a", "s", "as"]:
+        tab.run("ear.settle()")
+        sound = tab.run(f"ear.recordKeys({keys!r}, 1)")
+        heard[keys] = {"a": loudness(sound, "left", 205), "s": loudness(sound, "left", 340)}
+    for key, other in ["as", "sa"]:
+        assert heard[other][key] < heard[key][key] / 2 < heard["as"][key], heard
+
+
+def tapping_along_with_the_sound_climbs_from_a_typed_tempo(tab):
+    tab.visit("/?slices=1")
+    tab.run("ear.extraDelay = 0.2")
+    tab.press("x")
+    for label in ["Tap Blueberry", "Pin Blueberry"]:
+        click(tab, label)
+    tab.run("document.querySelector('.station input').focus()")
+    tab.send("Input.insertText", text="120")
+    tab.send("Input.dispatchKeyEvent", type="keyDown", key="Enter", text="\r", windowsVirtualKeyCode=13)
+    expect_rhythm(tab, [500])
+    tab.run("document.querySelector('[role=switch]').click()")
+
+    # A busy machine can spoil a turn, so she gets several tries. Seven taps can't earn two steps.
+    for _ in range(10):
+        cut = clicks(listen(tab, 0.6), "left")[0]
+        for _ in range(7):
+            tab.run(f"ear.tapLate('a', {cut}, 0.5, 0)")
+        if tab.run("document.querySelector('.rate').textContent") != "120 bpm":
+            break
+    expect_rhythm(tab, [484])
+
+
 TESTS = [
     a_pancake_clicks_at_its_cuts_while_it_is_held,
     four_five_and_six_spin_up_to_a_major_chord_that_can_be_muted,
     a_tap_is_judged_by_what_is_heard_even_between_frames,
     the_sound_joins_the_spindle_where_it_is_each_time_that_it_starts,
+    two_keys_at_the_same_instant_both_sound,
+    tapping_along_with_the_sound_climbs_from_a_typed_tempo,
 ]
 
 with open_tab() as browser_tab:

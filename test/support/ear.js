@@ -26,6 +26,15 @@ window.ear = {
     return { ...sound, rate: ear.audio.sampleRate };
   },
 
+  // Records what follows a press of all these keys at the same instant.
+  recordKeys(keys, seconds) {
+    const sound = ear.record(seconds);
+    for (const key of keys) {
+      document.querySelector("main").dispatchEvent(new KeyboardEvent("keydown", { key, bubbles: true }));
+    }
+    return sound;
+  },
+
   async frames(count) {
     for (let i = 0; i < count; i++) await new Promise(requestAnimationFrame);
   },
