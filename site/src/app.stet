@@ -45,7 +45,10 @@ view Page() {
     <Counter/>
     <div class="panels" class.two-parts={practice.sessions.size == 2}>
       <Timeline/>
-      for session in practice.left_to_right { <Report session={session}/> }
+      for topping in practice.left_to_right {
+        place = practice.place_of(topping) else continue
+        <Report session={practice.sessions[place]}/>
+      }
       if practice.sessions.is_empty() { <Chord/> }
     </div>
     if keys.is_help_open { <Help/> }

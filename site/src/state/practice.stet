@@ -21,8 +21,10 @@ pub var sessions: List<Session> = []
 
 tested claim @sessions.size <= most_parts
 
-// In the order of their pancakes and keys, so that her left hand's is on the left.
-pub live left_to_right = @sessions.sorted_by(it => Int(it.topping))
+// Her parts in the order of their pancakes and keys, so that her left hand's is on the left.
+pub live left_to_right = Topping.all.filter(it => is_mine(it))
+
+live marks_by_place = @sessions.map(it => score.marks(it.attempt))
 
 pub fn Session.zone(self) -> Zone { tempo.zone(motion.rate(@attempt.slices)) }
 
@@ -32,10 +34,10 @@ pub fn can_tap(topping: Topping) -> Bool {
   @sessions.any(it => it.topping == topping and it.zone() == :beat)
 }
 
-fn place_of(topping: Topping) -> Int? { @sessions.find_where(it => it.topping == topping) }
+pub fn place_of(topping: Topping) -> Int? { @sessions.find_where(it => it.topping == topping) }
 
 pub fn marks(topping: Topping) -> List<Mark> {
-  if place_of(topping) is some(place) { score.marks(@sessions[place].attempt) } else { [] }
+  if place_of(topping) is some(place) { @marks_by_place[place] } else { [] }
 }
 
 pub fn tap_count(topping: Topping) -> Int {

@@ -32,12 +32,13 @@ view Verdicts() {
   live are_two = practice.sessions.size == 2
 
   <div class="verdicts" class.two={@are_two}>
-    for session in practice.left_to_right {
+    for topping in practice.left_to_right {
+      place = practice.place_of(topping) else continue
       <div>
         if @are_two {
-          <b style.color={session.topping.color}>{session.topping.label}</b>
+          <b style.color={topping.color}>{topping.label}</b>
         }
-        <p class="verdict">{report.headline(session)}</p>
+        <p class="verdict">{report.headline(practice.sessions[place])}</p>
       </div>
     }
   </div>

@@ -11,7 +11,7 @@ const least_lean_ms = 15.0
 
 pub view Report(session: Session) {
   live cake = Pancake { topping: session.topping, slices: session.attempt.slices }
-  live marks = score.marks(session.attempt)
+  live marks = practice.marks(session.topping)
   live streak = score.streak(session.attempt)
   live owner: HtmlName = "owner-{session.topping.name}"
 
