@@ -97,10 +97,12 @@
   border: 2px dashed var(--counter-muted);
   border-radius: 50%;
   background: #215c58;
+  font-size: min(1em, 0.145 * var(--size));
   line-height: 1.15;
   white-space: normal;
 }
 
+.vacancy span { width: min-content; }
 .counter .vacancy button:hover { background: #2f706b; }
 
 /* On a narrow screen the spindle runs in two rows. */
@@ -109,4 +111,5 @@
   .stations > :global(li) { flex-basis: 50%; }
   .stations:has(> :global(:nth-child(5))) { --widest-dish: 38vw; }
   .stations:has(> :global(:nth-child(5))) > :global(li) { flex-basis: 33%; }
+  .counter .vacancy button { --size: 6rem; }
 }

@@ -18,7 +18,9 @@ pub view Counter() {
       if plates.batch.size < pancakes.most_pancakes {
         <li class="vacancy">
           <div class="dish">
-            <button on.click={plates.add()}><Icon name={icons.plus}/>"Add a pancake"</button>
+            <button on.click={plates.add()}>
+              <Icon name={icons.plus}/><span>"Add a pancake"</span>
+            </button>
           </div>
         </li>
       }

@@ -93,3 +93,19 @@ test "at 1280 by 800, both turning plates, still plates and tallies show without
     expect shown.filter(selector => not is_in_view(tab, css(selector), 800)) == []
   }
 }
+
+test "the words Add a pancake stay clear of their ring, with any batch" {
+  set_time_limit(120s)
+  tab = open_on_phone("/?slices=1", each(390, 320, 820), 800)
+  for _ in 0..4 {
+    ring = tab.bounding_box("Add a pancake")
+    words = tab.bounding_box(css(".vacancy span"))
+    radius = ring.width / 2.0
+    across = max(ring.x + radius - words.x, words.x + words.width - ring.x - radius)
+    down = words.y + words.height - ring.y - radius
+
+    // The dashes are 2 px thick, and the words' lower corners are 3 px or more inside them.
+    expect ring.height.is_near(ring.width, 0.1) and across.hypot(down) <= radius - 5.0
+    tab.tap("Add a pancake")
+  }
+}
