@@ -1,9 +1,11 @@
 // Keeps the spindle turning.
 import ../rules/cuts
 import ../rules/spindle { Spindle }
+import ../rules/trail { Trail }
 import ./climbing
 
 pub var shaft = Spindle(0.5)
+pub var past = Trail()
 
 // The pointer that has hold of the crank.
 var hand: Int? = none
@@ -30,9 +32,11 @@ task turn {
 // A change of speed that the player makes, even by a sweep or the crank, ends her run of clean
 // turns.
 fn change(how: fn(edit Spindle)) {
-  before = @speed
+  before = @shaft
   how(edit @shaft)
-  if @speed != before { climbing.start_over() }
+  if @speed == before.speed() { return }
+  @past.add(before, @shaft.time)
+  climbing.start_over()
 }
 
 pub fn align(reading: spindle.Reading) { @shaft.align(reading) }
@@ -45,7 +49,10 @@ pub fn set_pace(pace: F64) { change((edit it) => it.set_pace(pace)) }
 pub fn set_speed(wanted_speed: F64) { change((edit it) => it.set_speed(wanted_speed)) }
 
 // This is Climb's own change of speed, and not hers.
-pub fn climb_to(wanted_speed: F64) { @shaft.set_speed(wanted_speed) }
+pub fn climb_to(wanted_speed: F64) {
+  @past.add(@shaft, @shaft.time)
+  @shaft.set_speed(wanted_speed)
+}
 
 pub fn sweep_to(wanted_speed: F64) { @shaft.sweep_to(wanted_speed) }
 
