@@ -1,6 +1,8 @@
 import test_tabs { BrowserTab, css, open_tab, wait }
-import ./rules/spindle { Reading }
+import ./rules/headphones { Press }
+import ./rules/spindle { Reading, Spindle }
 import ./rules/synth { Orders }
+import ./rules/trail { Trail }
 import ./state/speaker { Speaker }
 
 pub data FakeSpeaker { works: Bool = true }
@@ -11,6 +13,11 @@ pub FakeSpeaker is Speaker {
   fn play(self, _orders: Orders, _position: Int) -> Reading? { none }
 
   fn is_broken(self) -> Bool { not @works }
+}
+
+// A press at this time, on a spindle that has kept one speed since it left the starting line.
+pub fn steady_press(time_ms: Int, speed: F64) -> Press {
+  Press(F64(time_ms), Spindle(speed), Trail())
 }
 
 pub fn last_orders() -> Orders {

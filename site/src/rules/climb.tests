@@ -1,9 +1,9 @@
+import ../helpers { steady_press }
+
 // A cut passes every 500 ms.
 fn tapped_at(times_ms: [Int], slices: Slices) -> Attempt {
   var attempt = Attempt(slices)
-  for time in times_ms {
-    attempt.tap(time * cuts.slice_width(slices) / 500, 2.0 / F64(slices))
-  }
+  for time in times_ms { attempt.tap(steady_press(time, 2.0 / F64(slices))) }
 
   attempt
 }

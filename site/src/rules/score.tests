@@ -1,9 +1,9 @@
+import ../helpers { steady_press }
+
 // The spindle turns at whatever speed passes a cut every 500 ms.
 fn tapped_at(times_ms: [Int], slices: cuts.Slices = 4) -> Attempt {
   var attempt = Attempt(slices)
-  for time in times_ms {
-    attempt.tap(time * cuts.slice_width(slices) / 500, 2.0 / F64(slices))
-  }
+  for time in times_ms { attempt.tap(steady_press(time, 2.0 / F64(slices))) }
 
   attempt
 }

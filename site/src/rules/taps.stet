@@ -1,12 +1,23 @@
 // Matches each tap to a cut.
 import ./cuts { Slices }
+import ./headphones { Delay, Press }
 
-// `position` and `speed` are the spindle's at the moment of the tap, in ticks and turns a second.
-// `error_ms` is negative for an early tap.
+// `position` and `speed` are the spindle's when the tap counts as made, in ticks and turns a
+// second. `error_ms` is negative for an early tap.
 pub data Tap { position: Int, speed: F64, cut: Int, error_ms: Int, is_credited: Bool }
 
-// All the taps of one try at a part, oldest first.
-pub type Attempt { pub readonly slices: Slices, pub readonly taps: List<Tap> }
+// All the taps of one try at a part, oldest first, and the presses that they're worked out from.
+pub type Attempt {
+  pub readonly slices: Slices,
+  pub readonly delay: Delay,
+  pub readonly presses: List<Press>,
+  pub readonly taps: List<Tap>,
+}
+  // There's a tap for each press, which counts as made earlier by the delay.
+  claim @taps.size == @presses.size
+  claim every i, tap in @taps {
+    identical((tap.position, tap.speed), @presses[i].before(@delay, @slices))
+  }
   // No cut is nearer to a tap than the one that it's matched to.
   claim every tap in @taps {
     every other: Int {
@@ -44,25 +55,34 @@ pub type Attempt { pub readonly slices: Slices, pub readonly taps: List<Tap> }
     }
   }
 
-pub fn Attempt.new(slices: Slices) -> Attempt {
-  claim result.slices == slices and result.taps.is_empty()
+pub fn Attempt.new(slices: Slices, delay: Delay = 0) -> Attempt {
+  claim result.slices == slices and result.delay == delay and result.taps.is_empty()
 
-  Attempt { slices, taps: [] }
+  Attempt { slices, delay, presses: [], taps: [] }
+}
+
+// A tap may now be nearer to another cut, or lose its credit, so they're all matched afresh.
+pub fn Attempt.set_delay(edit self, delay: Delay) {
+  claim @slices == old @slices and @delay == delay and identical(@presses, old @presses)
+
+  var fresh = Attempt(@slices, delay: delay)
+  for press in @presses { fresh.tap(press) }
+
+  self = fresh
 }
 
 // A second tap at a cut stays matched to it, and takes its credit by being closer. Moving it to a
 // free neighbor would steal the credit for a cut that the player is still about to tap.
-pub fn Attempt.tap(edit self, position: Int, speed: F64) {
-  spec count = old @taps.size
-  claim @slices == old @slices
-  claim @taps.size == count + 1
-  claim @taps[count].position == position and identical(@taps[count].speed, speed)
+pub fn Attempt.tap(edit self, press: Press) {
+  claim @slices == old @slices and @delay == old @delay
+  claim identical(@presses, old @presses + [press])
 
   // Only an earlier tap's credit can change, and the type's claims say who has that.
   claim every i, was in old @taps {
     identical(@taps[i], Tap { ..was, is_credited: @taps[i].is_credited })
   }
 
+  (position, speed) = press.before(@delay, @slices)
   cut = cuts.nearest(position, @slices)
   error_ms = milliseconds_for(position - cuts.position_of(cut, @slices), speed)
   var is_credited = true
@@ -71,6 +91,7 @@ pub fn Attempt.tap(edit self, position: Int, speed: F64) {
     @taps[rival].is_credited = not is_credited
   }
 
+  @presses.push(press)
   @taps.push(Tap { position, speed, cut, error_ms, is_credited })
 }
 

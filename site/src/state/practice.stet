@@ -1,7 +1,7 @@
 // The parts that the player has taken over, if any.
+import ../rules/headphones { Press }
 import ../rules/pancakes { Pancake, Topping }
 import ../rules/score { Mark }
-import ../rules/spindle { Spindle }
 import ../rules/taps { Attempt }
 import ../rules/tempo { Zone }
 import ./climbing
@@ -72,14 +72,16 @@ pub fn press(grip: forks.Grip, topping: Topping, time: F64) {
 }
 
 pub fn tap(topping: Topping, time: F64) {
-  // A tap is judged by where the spindle was at that very time, and by how fast it was turning.
-  claim before Attempt.tap(_, judged_position, judged_speed) {
-    last Spindle.position_at(shaft, time) returned judged_position
-      and identical(judged_speed, shaft.speed())
+  // A tap is recorded with that very time, and with how the spindle was turning up to then.
+  claim before Attempt.tap(_, pressed) {
+    identical(pressed, Press(time, old motion.shaft, old motion.past))
   }
 
-  // Every tap is at a speed for which Attempt.tap is proved to give the right error.
-  claim before Attempt.tap(_, _, judged_speed) { 0.001 <= judged_speed <= 10.0 }
+  // Under any delay, every tap is at a speed for which Attempt.tap is proved to give the right
+  // error.
+  claim before Attempt.tap(attempt, pressed) {
+    every ms in 0..=500 { 0.001 <= pressed.before(ms, attempt.slices).1 <= 10.0 }
+  }
 
   spec is_a_beat = any part in old @sessions {
     part.topping == topping and tempo.zone(old motion.speed * F64(part.attempt.slices)) == :beat
@@ -92,8 +94,7 @@ pub fn tap(topping: Topping, time: F64) {
   claim every i, was in old @sessions { was.topping == topping or identical(@sessions[i], was) }
 
   place = @sessions.find_where(it => it.topping == topping and it.zone() == :beat) else return
-  (position, speed) = (motion.shaft.position_at(time), motion.speed)
   edit session = @sessions[place]
-  session.attempt.tap(position, speed)
+  session.attempt.tap(Press(time, motion.shaft, motion.past))
   session.tapped_at = time
 }

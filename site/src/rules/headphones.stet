@@ -1,0 +1,27 @@
+// Allows for headphones that bring the sound later than the browser knows.
+import ./cuts { Slices }
+import ./spindle { Spindle }
+import ./tempo
+import ./trail { Trail }
+
+pub const most_ms = 500
+
+// In milliseconds.
+pub type Delay = Int where 0 <= it <= most_ms
+
+// A press of a key or a plate, with all that's needed to time it under any delay.
+pub type Press { pub readonly time: F64, pub readonly shaft: Spindle, past: Trail }
+
+pub fn Press.new(time: F64, shaft: Spindle, past: Trail) -> Press {
+  Press { time, shaft, past: past.since(time - F64(most_ms)) }
+}
+
+// The spindle's position and speed, this long before the press.
+pub fn Press.before(self, delay: Delay, slices: Slices) -> (Int, F64) {
+  time = @time - F64(delay)
+  then = @past.shaft_at(time, @shaft)
+
+  // At rest or in a chord there's no beat to measure by, so the press's own is carried back.
+  shaft = if tempo.zone(then.speed() * F64(slices)) == :beat { then } else { @shaft }
+  (shaft.position_at(time), shaft.speed())
+}
