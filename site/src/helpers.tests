@@ -70,3 +70,8 @@ pub fn set_tempo(tab: BrowserTab, label: Str, text: Str) {
   tab.type("{label} tempo", text)
   tab.press("enter")
 }
+
+pub fn set_delay(tab: BrowserTab, text: Str) {
+  tab.type("Headphone delay", text)
+  tab.press("enter")
+}

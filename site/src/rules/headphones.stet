@@ -9,6 +9,8 @@ pub const most_ms = 500
 // In milliseconds.
 pub type Delay = Int where 0 <= it <= most_ms
 
+pub fn parse_delay(text: Str) -> Delay? { Delay.of(try text.trim().to_int()) }
+
 // A press of a key or a plate, with all that's needed to time it under any delay.
 pub type Press { pub readonly time: F64, pub readonly shaft: Spindle, past: Trail }
 

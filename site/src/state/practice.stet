@@ -1,5 +1,5 @@
 // The parts that the player has taken over, if any.
-import ../rules/headphones { Press }
+import ../rules/headphones { Delay, Press }
 import ../rules/pancakes { Pancake, Topping }
 import ../rules/score { Mark }
 import ../rules/taps { Attempt }
@@ -20,6 +20,11 @@ pub data Session { key topping: Topping, attempt: Attempt, tapped_at: F64? = non
 pub var sessions: List<Session> = []
 
 tested claim @sessions.size <= most_parts
+
+// How late her headphones are. It outlasts her parts.
+pub var delay: Delay = 0
+
+tested claim every session in @sessions { session.attempt.delay == @delay }
 
 // Her parts in the order of their pancakes and keys, so that her left hand's is on the left.
 pub live left_to_right = Topping.all.filter(it => is_mine(it))
@@ -51,7 +56,7 @@ pub fn is_jabbing(topping: Topping) -> Bool {
 
 // A part that's hers already gets a clean plate, and keeps its place.
 pub fn begin(cake: Pancake) {
-  fresh = Session { topping: cake.topping, attempt: Attempt(cake.slices) }
+  fresh = Session { topping: cake.topping, attempt: Attempt(cake.slices, delay: @delay) }
   if place_of(cake.topping) is some(place) {
     @sessions[place] = fresh
   } else {
@@ -64,6 +69,12 @@ pub fn begin(cake: Pancake) {
 pub fn end(topping: Topping) {
   _ = @sessions.remove(place_of(topping) else return)
   climbing.start_over()
+}
+
+pub fn set_delay(new_delay: Delay) {
+  if new_delay == @delay { return }
+  @delay = new_delay
+  for edit session in @sessions { session.attempt.set_delay(new_delay) }
 }
 
 // Pressing the player's own fork is a tap, as long as its part is slow enough to be a beat.

@@ -94,6 +94,18 @@ test "at 1280 by 800, both turning plates, still plates and tallies show without
   }
 }
 
+test "at 1280 by 800, the whole page still shows with one part, Climb's count and the delay" {
+  set_time_limit(120s)
+  tab = open_blank_tab()
+  tab.resize(1280, 800)
+  tab.visit("/")
+  tab.set_frame_rate(4)
+  tab.click("Tap Strawberry")
+  tab.click("Climb")
+  shown = ["h1", "#clean-turns", "#delay", "#rhythm", ".report"]
+  expect shown.filter(selector => not is_in_view(tab, css(selector), 800)) == []
+}
+
 test "the words Add a pancake stay clear of their ring, with any batch" {
   set_time_limit(120s)
   tab = open_on_phone("/?slices=1", each(390, 320, 820), 800)

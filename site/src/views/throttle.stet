@@ -1,4 +1,4 @@
-// Ways to set the spindle's speed without cranking.
+// Ways to set the spindle's speed without cranking, and the settings for her parts.
 import icons { Icon }
 import ../rules/climb
 import ../rules/spindle
@@ -6,6 +6,7 @@ import ../state/band
 import ../state/climbing
 import ../state/motion
 import ../state/practice
+import ./delay_field { HeadphoneDelay }
 
 pub view Throttle() {
   live pace = motion.shaft.pace.round_to(2)
@@ -27,6 +28,7 @@ pub view Throttle() {
     <button class="spin-up" on.click={band.sweep_to_chord()}>
       <Icon name={icons.music}/>"Spin up to a chord"
     </button>
+    if not practice.sessions.is_empty() { <HeadphoneDelay/> }
   </div>
 }
 
