@@ -12,10 +12,12 @@ pub live is_on = @first_turn is not none
 
 tested claim not (@is_on and practice.sessions.is_empty())
 
+// A turn is judged once she has heard the line that ends it.
+live heard_turn = motion.turn_before(practice.delay)
+
 // A turn has to be clean in each of her parts, so her run is the shorter of theirs.
 pub live clean_turns = if @first_turn is some(first) {
-  practice.sessions.map(it => climb.clean_turns(it.attempt, first, motion.current_turn)).min()
-    else 0
+  practice.sessions.map(it => climb.clean_turns(it.attempt, first, @heard_turn)).min() else 0
 } else {
   0
 }
@@ -25,12 +27,14 @@ pub fn switch(is_wanted: Bool) {
   @first_turn = if is_wanted { motion.current_turn + 1 } else { none }
 }
 
-// For when she changes the speed, or one of her parts.
+// For when she changes the speed, the delay or one of her parts.
 pub fn start_over() { switch(@is_on and not practice.sessions.is_empty()) }
 
 pub fn step_up_if_earned() {
   spec was = (old motion.shaft).speed()
-  spec line = cuts.turn_at(old motion.shaft.position)
+  spec heard_at = old motion.shaft.time - F64(old practice.delay)
+  spec heard = (old motion.past).shaft_at(heard_at, old motion.shaft)
+  spec line = cuts.turn_at(heard.position_at(heard_at))
   spec is_earned = old @first_turn is some(first)
     and first <= line - 4
     and not (old practice.sessions).is_empty()
@@ -58,8 +62,8 @@ pub fn step_up_if_earned() {
 
   if @clean_turns < climb.turns_needed { return }
   busiest = practice.sessions.map(it => it.attempt.slices).max() else return
+  @first_turn = @heard_turn
   motion.climb_to(climb.faster(motion.speed, busiest))
-  @first_turn = motion.current_turn
 }
 
 task judge {

@@ -1,6 +1,6 @@
 // Three against four opens at 90 and 120 bpm, where a turn takes 2,000 ms.
 import test_tabs { BrowserTab, css, open_tab, role, wait }
-import ../helpers { FakeSpeaker, figures, play, rates, set_tempo, take_both_parts }
+import ../helpers { FakeSpeaker, figures, play, rates, set_delay, set_tempo, take_both_parts }
 import ./speaker { Speaker }
 
 with test_tabs, Speaker = FakeSpeaker {}
@@ -126,8 +126,8 @@ test "the step is her own busiest part's, and not that of a pancake that isn't h
   expect progress(tab) == "124 bpm, 8.3 a second, Clean turns: 0 of 4."
 }
 
-// The button that she presses, or the keys, or the tempo that she types for Blueberry.
-type Move = click(Text) | press(Text) | type_tempo(Text)
+// The button that she presses, or the keys, or the tempo that she types for Blueberry, or a delay.
+type Move = click(Text) | press(Text) | type_tempo(Text) | type_delay(Text)
 
 // She taps Blueberry's one cut every 500 ms, and makes these moves 100 ms into her third turn. This
 // gives the count just afterward, and after the next two starting lines.
@@ -157,6 +157,7 @@ fn make(tab: BrowserTab, moves: [Move]) {
       :click(target) => tab.click(target)
       :press(key) => tab.press(key)
       :type_tempo(text) => set_tempo(tab, "Blueberry", text)
+      :type_delay(text) => set_delay(tab, text)
     }
   }
 }
@@ -211,4 +212,70 @@ test "a sweep or a hand on the crank starts the count again" {
 
   wait(100ms)
   expect tab.is_visible("Clean turns: 0 of 4.")
+}
+
+test "a new delay starts the count again, but not one that's refused or the same" {
+  set_time_limit(120s)
+  (text, expected) = each(("10", "0 0 1"), ("501", "2 3 0"), ("0", "2 3 0"))
+  expect counts_after([:type_delay(text)]) == expected
+}
+
+test "with a delay, a turn is judged and the step is taken that much after the line" {
+  set_time_limit(120s)
+  tab = open_tab("/")
+  tab.set_frame_rate(4)
+  tab.click("Tap Strawberry")
+  set_delay(tab, "180")
+  tab.click("Climb")
+  taps = in_time("s", 4, 2180.0, 2000.0, 4)
+  var seen = List<Text>(), from = 0
+  for to in [4170, 4190, 10_100, 10_170, 10_190, 10_300] {
+    play(tab, taps, from, to)
+    seen.push(progress(tab))
+    from = to
+  }
+
+  expect seen == [
+    "90 bpm, 120 bpm, Clean turns: 0 of 4.", "90 bpm, 120 bpm, Clean turns: 1 of 4.",
+    "90 bpm, 120 bpm, Clean turns: 3 of 4.", "90 bpm, 120 bpm, Clean turns: 3 of 4.",
+    "93 bpm, 124 bpm, Clean turns: 0 of 4.", "93 bpm, 124 bpm, Clean turns: 0 of 4.",
+  ]
+}
+
+test "she stays on time through a step, though the old speed is still in her ears" {
+  set_time_limit(120s)
+  tab = open_tab("/?slices=1")
+  tab.set_frame_rate(4)
+  tab.click("Tap Blueberry")
+  set_tempo(tab, "Blueberry", "20")
+  set_delay(tab, "500")
+  tab.click("Climb")
+
+  // The step comes at 15,500 ms, just before she answers the click from 15,000. A sixth of the turn
+  // has gone by then, and the rest takes 2,083 ms at 24 bpm.
+  taps = in_time("a", 1, 3500.0, 3000.0, 4) + [(15_510, Text("a")), (18_083, Text("a"))]
+  play(tab, taps, 0, 15_600)
+  expect progress(tab) == "24 bpm, Clean turns: 0 of 4."
+  play(tab, taps, 15_600, 18_100)
+  expect progress(tab) == "24 bpm, Clean turns: 1 of 4."
+  expect figures(tab, "blueberry") == ["On time", "On time 4", "Streak: 6. Best: 6."]
+}
+
+test "a delay of several turns holds the count back, and loses none of them" {
+  set_time_limit(120s)
+  tab = open_tab("/?slices=1")
+  tab.set_frame_rate(20)
+  tab.click("Tap Blueberry")
+  set_tempo(tab, "Blueberry", "400")
+  set_delay(tab, "500")
+  tab.click("Climb")
+
+  // A turn takes 150 ms, and the old speed lasts until 1,250.
+  taps = in_time("a", 1, 650.0, 150.0, 8)
+  play(tab, taps, 0, 1240)
+  expect progress(tab) == "400 bpm, Clean turns: 3 of 4."
+  play(tab, taps, 1240, 1720)
+  expect progress(tab) == "404 bpm, Clean turns: 3 of 4."
+  play(tab, taps, 1720, 1860)
+  expect progress(tab) == "408 bpm, Clean turns: 0 of 4."
 }

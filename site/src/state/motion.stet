@@ -41,6 +41,12 @@ fn change(how: fn(edit Spindle)) {
 
 pub fn align(reading: spindle.Reading) { @shaft.align(reading) }
 
+// The turn that was under way this many milliseconds before the last frame.
+pub fn turn_before(ms: Int) -> Int {
+  time = @shaft.time - F64(ms)
+  cuts.turn_at(@past.shaft_at(time, @shaft).position_at(time))
+}
+
 // In clicks a second.
 pub fn rate(slices: Int) -> F64 { @speed * F64(slices) }
 

@@ -75,6 +75,8 @@ pub fn set_delay(new_delay: Delay) {
   if new_delay == @delay { return }
   @delay = new_delay
   for edit session in @sessions { session.attempt.set_delay(new_delay) }
+
+  climbing.start_over()
 }
 
 // Pressing the player's own fork is a tap, as long as its part is slow enough to be a beat.
