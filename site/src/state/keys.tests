@@ -65,3 +65,12 @@ test "the help explains two parts, a typed tempo and Climb" {
     expect tab.has_text(role(:dialog), words)
   }
 }
+
+test "the help says how to find her headphone delay" {
+  tab = open_tab("/")
+  tab.click("How it works")
+  expect tab.has_text(
+    role(:dialog),
+    "tap along by ear. Then type there how late you were on average",
+  )
+}

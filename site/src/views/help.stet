@@ -31,8 +31,15 @@ pub view Help() {
         <b>"Climb. "</b>
         "While you have a part, switch on Climb to speed up as it comes right. A turn is clean if "
         "you tap every one of your cuts on time, with no extra taps. After four in a row, your "
-        "part with the most slices goes up by 4 bpm, as far as 480. Changing the speed or one of "
-        "your parts starts the count again."
+        "part with the most slices goes up by 4 bpm, as far as 480. Changing the speed, the "
+        "headphone delay or one of your parts starts the count again."
+      </p>
+      <p>
+        <b>"Wireless headphones. "</b>
+        "They can bring the clicks late, so that you seem to drag. Take a slow part, and with "
+        "Headphone delay at 0, tap along by ear. Then type there how late you were on average, up "
+        "to 500 ms, and press Enter. Your marks move to match, so you can try another number "
+        "without tapping again."
       </p>
       <shortcuts.Sheet commands={keys.commands}/>
       <button class="primary" on.click={keys.show_help(false)}>"Back to breakfast"</button>
