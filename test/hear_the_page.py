@@ -6,24 +6,9 @@ Times are measured in samples, so they don't depend on how busy the machine is.
 import cmath
 
 from support.chromium import open_tab
+from support.steps import click, clicks, enter, listen, shown_error_ms
 
 EARS = ["left", "right"]
-
-
-def listen(tab, seconds):
-    tab.run("ear.settle()")
-    return tab.run(f"ear.record({seconds})")
-
-
-def clicks(sound, ear):
-    """The second at which each sound begins on the audio clock, after at least 10 ms of quiet."""
-    found, last_loud = [], 0
-    for i, sample in enumerate(sound[ear]):
-        if abs(sample) > 0.02:
-            if i - last_loud > sound["rate"] / 100:
-                found.append(sound["start"] + i / sound["rate"])
-            last_loud = i
-    return found
 
 
 def expect_rhythm(tab, turn_ms):
@@ -44,21 +29,6 @@ def expect_silence(tab):
 def loudness(sound, ear, hertz):
     step = cmath.tau * hertz / sound["rate"]
     return abs(sum(cmath.rect(it, step * i) for i, it in enumerate(sound[ear]))) / len(sound[ear])
-
-
-def click(tab, label):
-    """Works a button without a pointer, and so without waking the sound."""
-    has_label = f"it => (it.ariaLabel ?? it.textContent) == {label!r}"
-    tab.run(f"[...document.querySelectorAll('button')].find({has_label}).click()")
-
-
-def shown_error_ms(tab):
-    headline = tab.run("ear.frames(2).then(() => document.querySelector('.report h2').textContent)")
-    if headline == "On time":
-        return 0
-    number, _, verdict = headline.partition(" ms ")
-    assert verdict in ["early", "late"], headline
-    return int(number) if verdict == "late" else -int(number)
 
 
 def a_pancake_clicks_at_its_cuts_while_it_is_held(tab):
@@ -145,9 +115,7 @@ def tapping_along_with_the_sound_climbs_from_a_typed_tempo(tab):
     tab.press("x")
     for label in ["Tap Blueberry", "Pin Blueberry"]:
         click(tab, label)
-    tab.run("document.querySelector('.station input').focus()")
-    tab.send("Input.insertText", text="120")
-    tab.send("Input.dispatchKeyEvent", type="keyDown", key="Enter", text="\r", windowsVirtualKeyCode=13)
+    enter(tab, ".station input", "120")
     expect_rhythm(tab, [500])
     tab.run("document.querySelector('[role=switch]').click()")
 

@@ -1,0 +1,38 @@
+"""Works the page, and listens to it."""
+
+
+def listen(tab, seconds):
+    tab.run("ear.settle()")
+    return tab.run(f"ear.record({seconds})")
+
+
+def clicks(sound, ear):
+    """The second at which each sound begins on the audio clock, after at least 10 ms of quiet."""
+    found, last_loud = [], 0
+    for i, sample in enumerate(sound[ear]):
+        if abs(sample) > 0.02:
+            if i - last_loud > sound["rate"] / 100:
+                found.append(sound["start"] + i / sound["rate"])
+            last_loud = i
+    return found
+
+
+def click(tab, label):
+    """Works a button without a pointer, and so without waking the sound."""
+    has_label = f"it => (it.ariaLabel ?? it.textContent) == {label!r}"
+    tab.run(f"[...document.querySelectorAll('button')].find({has_label}).click()")
+
+
+def enter(tab, selector, text):
+    tab.run(f"document.querySelector({selector!r}).focus()")
+    tab.send("Input.insertText", text=text)
+    tab.send("Input.dispatchKeyEvent", type="keyDown", key="Enter", text="\r", windowsVirtualKeyCode=13)
+
+
+def shown_error_ms(tab):
+    headline = tab.run("ear.frames(2).then(() => document.querySelector('.report h2').textContent)")
+    if headline == "On time":
+        return 0
+    number, _, verdict = headline.partition(" ms ")
+    assert verdict in ["early", "late"], headline
+    return int(number) if verdict == "late" else -int(number)
