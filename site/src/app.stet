@@ -23,6 +23,7 @@ with Speaker = WebAudio {}
 claim never uses drum.Ring.strike except [drum.Drum.click]
 claim never uses drum.Drum.click except [synth.Synth.fill, synth.Synth.obey]
 claim never uses taps.Attempt.tap except [practice.tap, taps.Attempt.set_delay]
+claim never uses taps.Attempt.set_delay except [practice.set_delay]
 
 // Nor around the one whose claims say when Climb raises the speed.
 claim never uses motion.climb_to except [climbing.step_up_if_earned]

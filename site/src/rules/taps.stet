@@ -33,6 +33,10 @@ pub type Attempt {
   claim every tap in @taps {
     is_time_for(tap.error_ms, tap.position - cuts.position_of(tap.cut, @slices), tap.speed)
   }
+  // It's rounded the same way every time, so that the same presses give the same taps.
+  claim every tap in @taps {
+    tap.error_ms == milliseconds_for(tap.position - cuts.position_of(tap.cut, @slices), tap.speed)
+  }
   // No cut is credited twice.
   claim every later in 0..@taps.size {
     every earlier in 0..later {
@@ -93,6 +97,14 @@ pub fn Attempt.tap(edit self, press: Press) {
 
   @presses.push(press)
   @taps.push(Tap { position, speed, cut, error_ms, is_credited })
+}
+
+// The same presses and delay give the same taps, whatever delays came between. So going back to an
+// earlier delay gives back its marks.
+pub proof fn going_back_restores(before: Attempt, after: Attempt) {
+  require before.slices == after.slices and identical(before.presses, after.presses)
+  require before.delay == after.delay
+  claim identical(before.taps, after.taps)
 }
 
 fn milliseconds_for(ticks: Int, speed: F64) -> Int {

@@ -14,12 +14,25 @@ pub type Trail { stretches: List<Stretch> }
 pub fn Trail.new() -> Trail { Trail { stretches: [] } }
 
 pub fn Trail.add(edit self, shaft: Spindle, until: F64) {
+  // The last second reads as it did before the change, whatever the spindle does next.
+  claim every time: F64, next: Spindle {
+    if until - 1000.0 <= time < until {
+      identical(@shaft_at(time, next), (old self).shaft_at(time, shaft))
+    }
+  }
+
   self = @since(until - kept_ms)
   @stretches.push(Stretch { shaft, until })
 }
 
 // Just the part that's needed for this time and later ones.
 pub fn Trail.since(self, time: F64) -> Trail {
+  claim every later: F64, latest: Spindle {
+    if later >= time {
+      identical(result.shaft_at(later, latest), @shaft_at(later, latest))
+    }
+  }
+
   Trail { stretches: @stretches.filter(it => it.until > time) }
 }
 

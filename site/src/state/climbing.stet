@@ -17,7 +17,8 @@ live heard_turn = motion.turn_before(practice.delay)
 
 // A turn has to be clean in each of her parts, so her run is the shorter of theirs.
 pub live clean_turns = if @first_turn is some(first) {
-  practice.sessions.map(it => climb.clean_turns(it.attempt, first, @heard_turn)).min() else 0
+  current = @heard_turn
+  practice.sessions.map(it => climb.clean_turns(it.attempt, first, current)).min() else 0
 } else {
   0
 }

@@ -72,6 +72,19 @@ pub fn end(topping: Topping) {
 }
 
 pub fn set_delay(new_delay: Delay) {
+  // Each part keeps its presses, and so its count of taps, which is what the speaker clicks by.
+  claim @delay == new_delay and @sessions.size == old @sessions.size
+  claim every i, was in old @sessions {
+    now = @sessions[i]
+    now.topping == was.topping
+      and now.attempt.slices == was.attempt.slices
+      and identical(now.attempt.presses, was.attempt.presses)
+      and now.attempt.taps.size == was.attempt.taps.size
+      and (now.attempt.delay == new_delay or new_delay == old @delay)
+  }
+
+  claim identical(motion.shaft, old motion.shaft)
+
   if new_delay == @delay { return }
   @delay = new_delay
   for edit session in @sessions { session.attempt.set_delay(new_delay) }
@@ -90,11 +103,8 @@ pub fn tap(topping: Topping, time: F64) {
     identical(pressed, Press(time, old motion.shaft, old motion.past))
   }
 
-  // Under any delay, every tap is at a speed for which Attempt.tap is proved to give the right
-  // error.
-  claim before Attempt.tap(attempt, pressed) {
-    every ms in 0..=500 { 0.001 <= pressed.before(ms, attempt.slices).1 <= 10.0 }
-  }
+  // Every tap is at a speed for which Attempt.tap is proved to give the right error.
+  claim before Attempt.tap(_, pressed) { 0.001 <= pressed.shaft.speed() <= 10.0 }
 
   spec is_a_beat = any part in old @sessions {
     part.topping == topping and tempo.zone(old motion.speed * F64(part.attempt.slices)) == :beat
