@@ -1,4 +1,4 @@
-import test_tabs { BrowserTab, css, open_tab, wait }
+import test_tabs { BrowserTab, css, open_blank_tab, open_tab, wait }
 import ./rules/headphones { Press }
 import ./rules/spindle { Reading, Spindle }
 import ./rules/synth { Orders }
@@ -35,6 +35,15 @@ pub fn slice_counts(tab: BrowserTab) -> List<Text> { tab.texts(css(".knife b")) 
 pub fn forks_down(tab: BrowserTab) -> Text { tab.texts(css(".keycap.down text")).join("") }
 
 pub fn rates(tab: BrowserTab) -> List<Text> { tab.texts(css(".rate")) }
+
+pub fn open_on_phone(address: Str, width: Int, height: Int) -> BrowserTab {
+  tab = open_blank_tab()
+  tab.resize(width, height)
+  tab.add_touch_screen()
+  tab.visit(address)
+  tab.set_frame_rate(4)
+  tab
+}
 
 // Opens three against four, where a turn takes 2,000 ms, and takes over both of its parts.
 pub fn take_both_parts() -> BrowserTab {

@@ -1,17 +1,8 @@
 import test_tabs { BrowserTab, css, open_blank_tab, wait }
-import ../helpers { FakeSpeaker }
+import ../helpers { FakeSpeaker, open_on_phone }
 import ../state/speaker { Speaker }
 
 with test_tabs, Speaker = FakeSpeaker {}
-
-fn open_on_phone(address: Str, width: Int, height: Int) -> BrowserTab {
-  tab = open_blank_tab()
-  tab.resize(width, height)
-  tab.add_touch_screen()
-  tab.visit(address)
-  tab.set_frame_rate(4)
-  tab
-}
 
 // All of it is in a window of this height. Scrolling can be out by a fraction of a pixel.
 fn is_in_view(tab: BrowserTab, target: Str, height: Int) -> Bool {
