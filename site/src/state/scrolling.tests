@@ -1,7 +1,8 @@
 // A touch that scrolls the page is no tap. Blueberry's cuts pass every 667 ms, and Strawberry's
 // every 500.
+import random
 import test_tabs { BrowserTab, css, wait }
-import ../helpers { FakeSpeaker, figures, last_orders, open_on_phone, play, set_delay }
+import ../helpers { FakeSpeaker, figures, last_orders, open_on_phone, play, set_delay, set_tempo }
 import ./speaker { Speaker }
 
 with test_tabs, Speaker = FakeSpeaker {}
@@ -80,5 +81,61 @@ test "a new delay doesn't bring a scroll back as a tap" {
   set_delay(tab, "0")
   for name in ["blueberry", "strawberry"] {
     expect figures(tab, name) == ["On time", "On time 4", "Streak: 4. Best: 4."]
+  }
+}
+
+// Every figure of hers, and how many marks are drawn.
+fn standing(tab: BrowserTab) -> (List<Text>, Int) {
+  (tab.texts(css(".figures :is(h2, p, li), #clean-turns, .rate")), tab.count(css(".mark")))
+}
+
+// Her parts have one cut each, which passes every 500 ms.
+fn climb_with_both_hands() -> BrowserTab {
+  tab = open_on_phone("/?slices=1-1", 390, 800)
+  for label in ["Tap Blueberry", "Tap Strawberry"] { tab.click(label) }
+
+  set_tempo(tab, "Blueberry", "120")
+  tab.click("Climb")
+  tab
+}
+
+test "wherever and whenever she scrolls, she ends up with what a twin who never scrolls has" {
+  set_time_limit(240s)
+  var rng = random.new(each(1, 2))
+  var starts = [
+    "#dish-blueberry", "#dish-strawberry", "#still-blueberry", "#still-strawberry",
+  ].flat_map(it => [css(it), css(it), css(it)])
+  starts += ["Speed", "Stop", "Climb", "More Blueberry slices", "Tap Blueberry", "Headphone delay"]
+  rng.shuffle(edit starts)
+  (tab, twin) = (climb_with_both_hands(), climb_with_both_hands())
+
+  // She plays three cuts and skips one or two, so that Climb counts but never takes a step.
+  var times = List<Int>()
+  for cut in 1..100 {
+    if cut % 9 is not 0 | 4 | 5 { times.push(500 * cut + [0, 0, 0, 30, -90][rng.below(5)]) }
+  }
+
+  var now = 0
+  for start in starts {
+    // Her finger may rest there while she plays on, before it swipes.
+    box = tab.bounding_box(start)
+    for is_resting in [false, true] {
+      if is_resting { tab.finger_down(start, box.width / 3.0, box.height / 2.0) }
+      to = now + 50 * rng.below(14)
+      for time in times.filter(it => now <= it < to) {
+        wait(Duration.from_ms(time - now))
+        now = time
+        for player in [tab, twin] {
+          for key in ["a", "s"] { player.press(key) }
+        }
+      }
+
+      wait(Duration.from_ms(to - now))
+      now = to
+    }
+
+    tab.finger_move(start, box.width / 3.0, box.height / 2.0 - 60.0)
+    tab.finger_up()
+    expect (start, standing(tab)) == (start, standing(twin))
   }
 }
