@@ -22,8 +22,9 @@ with Speaker = WebAudio {}
 // Nothing can go around the functions whose claims say when a drum clicks and how a tap is timed.
 claim never uses drum.Ring.strike except [drum.Drum.click]
 claim never uses drum.Drum.click except [synth.Synth.fill, synth.Synth.obey]
-claim never uses taps.Attempt.tap except [practice.tap, taps.Attempt.set_delay]
+claim never uses taps.Attempt.tap except [practice.tap, taps.replay]
 claim never uses taps.Attempt.set_delay except [practice.set_delay]
+claim never uses taps.Attempt.take_back except [practice.take_back]
 
 // Nor around the one whose claims say when Climb raises the speed.
 claim never uses motion.climb_to except [climbing.step_up_if_earned]
@@ -33,7 +34,11 @@ view Page() {
   <main
     class="light"
     on.pointerdown={Speaker.wake()}
-    on.pointerup={Speaker.wake()}
+    on.pointerup={
+      Speaker.wake()
+      practice.lift(event.id)
+    }
+    on.pointercancel={practice.take_back(event.id)}
     on.keydown={
       Speaker.wake()
       keys.key_down(event)

@@ -69,10 +69,25 @@ pub fn Attempt.new(slices: Slices, delay: Delay = 0) -> Attempt {
 pub fn Attempt.set_delay(edit self, delay: Delay) {
   claim @slices == old @slices and @delay == delay and identical(@presses, old @presses)
 
-  var fresh = Attempt(@slices, delay: delay)
-  for press in @presses { fresh.tap(press) }
+  self = replay(@presses, @slices, delay)
+}
 
-  self = fresh
+// The taps are then those of the other presses alone, so one that lost its credit gets it back.
+pub fn Attempt.take_back(edit self, place: Int) {
+  require 0 <= place < @presses.size
+  claim @slices == old @slices and @delay == old @delay
+  claim identical(@presses, (old @presses)[..place] + (old @presses)[place + 1..])
+
+  self = replay(@presses[..place] + @presses[place + 1..], @slices, @delay)
+}
+
+fn replay(presses: [Press], slices: Slices, delay: Delay) -> Attempt {
+  claim result.slices == slices and result.delay == delay and identical(result.presses, presses)
+
+  var attempt = Attempt(slices, delay: delay)
+  for press in presses { attempt.tap(press) }
+
+  attempt
 }
 
 // A second tap at a cut stays matched to it, and takes its credit by being closer. Moving it to a
@@ -99,8 +114,8 @@ pub fn Attempt.tap(edit self, press: Press) {
   @taps.push(Tap { position, speed, cut, error_ms, is_credited })
 }
 
-// The same presses and delay give the same taps, whatever delays came between. So going back to an
-// earlier delay gives back its marks.
+// The same presses and delay give the same taps, whatever came between. So going back to an earlier
+// delay gives back its marks, and a press that's taken back leaves no trace.
 pub proof fn going_back_restores(before: Attempt, after: Attempt) {
   require before.slices == after.slices and identical(before.presses, after.presses)
   require before.delay == after.delay

@@ -18,7 +18,7 @@ live orders = Orders {
 
 fn part_for(topping: Topping) -> Part {
   cake = plates.find(topping) else return Part {}
-  Part { slices: cake.slices, is_held: forks.is_down(topping), taps: practice.tap_count(topping) }
+  Part { slices: cake.slices, is_held: forks.is_down(topping), taps: practice.clicks(topping) }
 }
 
 pub fn toggle_mute() { @is_muted = not @is_muted }

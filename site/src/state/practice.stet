@@ -14,12 +14,21 @@ pub const most_parts = 2
 // How long the fork is drawn down for after a tap.
 const jab_ms = 90.0
 
-pub data Session { key topping: Topping, attempt: Attempt, tapped_at: F64? = none }
+pub data Session {
+  key topping: Topping,
+  attempt: Attempt,
+  // For each press, the pointer that made it, for as long as that's down and may yet scroll.
+  pointers: List<Int?> = [],
+  // The speaker clicks as this rises, so it still counts a press that has been taken back.
+  clicks: Int = 0,
+  tapped_at: F64? = none,
+}
 
 // The part that she's had longest is first.
 pub var sessions: List<Session> = []
 
 tested claim @sessions.size <= most_parts
+tested claim every session in @sessions { session.pointers.size == session.attempt.presses.size }
 
 // How late her headphones are. It outlasts her parts.
 pub var delay: Delay = 0
@@ -45,8 +54,8 @@ pub fn marks(topping: Topping) -> List<Mark> {
   if place_of(topping) is some(place) { @marks_by_place[place] } else { [] }
 }
 
-pub fn tap_count(topping: Topping) -> Int {
-  if place_of(topping) is some(place) { @sessions[place].attempt.taps.size } else { 0 }
+pub fn clicks(topping: Topping) -> Int {
+  if place_of(topping) is some(place) { @sessions[place].clicks } else { 0 }
 }
 
 pub fn is_jabbing(topping: Topping) -> Bool {
@@ -72,7 +81,7 @@ pub fn end(topping: Topping) {
 }
 
 pub fn set_delay(new_delay: Delay) {
-  // Each part keeps its presses, and so its count of taps, which is what the speaker clicks by.
+  // Each part keeps its presses, and the count that the speaker clicks by.
   claim @delay == new_delay and @sessions.size == old @sessions.size
   claim every i, was in old @sessions {
     now = @sessions[i]
@@ -80,6 +89,7 @@ pub fn set_delay(new_delay: Delay) {
       and now.attempt.slices == was.attempt.slices
       and identical(now.attempt.presses, was.attempt.presses)
       and now.attempt.taps.size == was.attempt.taps.size
+      and now.clicks == was.clicks
       and (now.attempt.delay == new_delay or new_delay == old @delay)
   }
 
@@ -94,10 +104,11 @@ pub fn set_delay(new_delay: Delay) {
 
 // Pressing the player's own fork is a tap, as long as its part is slow enough to be a beat.
 pub fn press(grip: forks.Grip, topping: Topping, time: F64) {
-  if can_tap(topping) { tap(topping, time) } else { forks.press(grip, topping) }
+  if not can_tap(topping) { return forks.press(grip, topping) }
+  tap(topping, time, pointer: if grip is :pointer(id) { id } else { none })
 }
 
-pub fn tap(topping: Topping, time: F64) {
+pub fn tap(topping: Topping, time: F64, pointer: Int? = none) {
   // A tap is recorded with that very time, and with how the spindle was turning up to then.
   claim before Attempt.tap(_, pressed) {
     identical(pressed, Press(time, old motion.shaft, old motion.past))
@@ -119,5 +130,30 @@ pub fn tap(topping: Topping, time: F64) {
   place = @sessions.find_where(it => it.topping == topping and it.zone() == :beat) else return
   edit session = @sessions[place]
   session.attempt.tap(Press(time, motion.shaft, motion.past))
+  session.pointers.push(pointer)
+  session.clicks += 1
   session.tapped_at = time
+}
+
+// Which part this pointer has tapped and is still down on, and which of its presses that was.
+fn find_press(pointer: Int) -> (Int, Int)? {
+  for place, session in @sessions {
+    if session.pointers.find(pointer) is some(index) { return (place, index) }
+  }
+
+  none
+}
+
+// Once its pointer has lifted, a tap is there to stay.
+pub fn lift(pointer: Int) {
+  (place, index) = find_press(pointer) else return
+  @sessions[place].pointers[index] = none
+}
+
+// A tap has to sound as the finger lands, and only later does the browser say that it's a scroll.
+pub fn take_back(pointer: Int) {
+  (place, index) = find_press(pointer) else return
+  edit session = @sessions[place]
+  _ = session.pointers.remove(index)
+  session.attempt.take_back(index)
 }

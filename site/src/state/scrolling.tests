@@ -2,7 +2,9 @@
 // every 500.
 import random
 import test_tabs { BrowserTab, css, wait }
-import ../helpers { FakeSpeaker, figures, last_orders, open_on_phone, play, set_delay, set_tempo }
+import ../helpers {
+  FakeSpeaker, figures, last_orders, open_on_phone, play, rates, set_delay, set_tempo,
+}
 import ./speaker { Speaker }
 
 with test_tabs, Speaker = FakeSpeaker {}
@@ -134,8 +136,73 @@ test "wherever and whenever she scrolls, she ends up with what a twin who never 
       now = to
     }
 
-    tab.finger_move(start, box.width / 3.0, box.height / 2.0 - 60.0)
+    toward_middle = if tab.bounding_box(start).y < 400.0 { 60.0 } else { -60.0 }
+    tab.finger_move(start, box.width / 3.0, box.height / 2.0 + toward_middle)
     tab.finger_up()
     expect (start, standing(tab)) == (start, standing(twin))
   }
+}
+
+test "a scroll that starts on a mark is taken back, though the mark goes as the finger lands" {
+  set_time_limit(120s)
+  plate = each("#dish-strawberry", "#still-strawberry")
+  tab = take_over(["Strawberry"])
+  tap_strawberry(tab, [600])
+  wait(3400ms)
+  tab.finger_down(css("{plate} .late .symbol"), 2.0, 2.0)
+  expect figures(tab, "strawberry") == ["On time", "On time 1", "Streak: 1. Best: 1."]
+  tab.finger_move(css(plate), 170.0, 30.0)
+  tab.finger_up()
+  expect figures(tab, "strawberry") == ["100 ms late", "Late 1", "Streak: 0. Best: 0."]
+}
+
+test "a scroll gives back the credit that it took, and the next tap still sounds" {
+  tab = take_over(["Strawberry"])
+  tap_strawberry(tab, [400])
+  wait(100ms)
+  scroll_from(tab, "#dish-strawberry")
+  expect figures(tab, "strawberry") == ["100 ms early", "Early 1", "Streak: 0. Best: 0."]
+  clicks = last_orders().parts[1].taps
+  tap_strawberry(tab, [500])
+  expect (clicks, last_orders().parts[1].taps) == (2, 3)
+}
+
+test "a scroll takes back no other tap, even if the plate was wiped under the finger" {
+  tab = take_over(["Strawberry"])
+  land(tab, "#still-strawberry")
+  tab.press_in("Wipe the plate", "enter")
+  tab.press("s")
+  swipe(tab, "#still-strawberry")
+  expect figures(tab, "strawberry") == ["On time", "On time 1", "Streak: 1. Best: 1."]
+}
+
+test "a step that Climb has taken stays, and one that a scroll was holding up is taken" {
+  set_time_limit(120s)
+  tab = climb_with_both_hands()
+  taps = [500, 1000, 1500, 2000].flat_map(time => [(time, Text("a")), (time, Text("s"))])
+
+  // The finger is either Strawberry's only tap of the fourth turn, or an extra one.
+  (count, rate) = each((7, "124 bpm"), (8, "120 bpm"))
+  play(tab, taps[..count], 0, 2010)
+  land(tab, "#dish-strawberry")
+  wait(590ms)
+  expect rates(tab) == [rate, rate]
+  swipe(tab, "#dish-strawberry")
+  expect rates(tab) == ["124 bpm", "124 bpm"] and tab.is_visible("Clean turns: 0 of 4.")
+}
+
+test "a finger sets the slider by lifting or by sliding along it, but not by scrolling from it" {
+  set_time_limit(120s)
+  tab = open_on_phone("/", 390, 800)
+  middle = tab.bounding_box("Speed").width / 2.0
+  tab.finger_down("Speed", middle, 8.0)
+  tab.finger_move("Speed", middle, -100.0)
+  tab.finger_up()
+  expect (rates(tab), tab.value("Speed")) == (["90 bpm", "120 bpm"], "0.41")
+  tab.finger_down("Speed", middle, 8.0)
+  tab.finger_up()
+  expect rates(tab) == ["16 a second", "21 a second"]
+  tab.finger_down("Speed", middle / 2.0, 8.0)
+  tab.finger_move("Speed", 0.0, 8.0)
+  expect rates(tab) == ["at rest", "at rest"]
 }

@@ -50,7 +50,11 @@ view StillPlate(cake: Pancake) {
     aria-label="Tap"
     aria-describedby="owner-{cake.topping.name}"
     autofocus
-    on.pointerdown={if event.button == 0 { practice.tap(cake.topping, event.time_stamp) }}
+    on.pointerdown={
+      if event.button == 0 {
+        practice.tap(cake.topping, event.time_stamp, pointer: event.id)
+      }
+    }
     on.keydown={
       if event.key is " " | "Enter" and not event.repeat {
         practice.tap(cake.topping, event.time_stamp)
