@@ -3,6 +3,9 @@ window.ear = {
   audio: null,
   onBlock: () => {},
 
+  // Which of recorder.js's processors to use, once the page starts its sound.
+  processor: "recorder",
+
   // Seconds of delay for the browser to report on top of its own, as it would for headphones.
   extraDelay: 0,
 
@@ -33,6 +36,15 @@ window.ear = {
       document.querySelector("main").dispatchEvent(new KeyboardEvent("keydown", { key, bubbles: true }));
     }
     return sound;
+  },
+
+  // With the "onsets" processor, this waits for two clicks that are `period` seconds apart, and
+  // returns the second one's time on the audio clock.
+  async steadyCut(period) {
+    const times = [];
+    ear.onBlock = time => times.push(time);
+    await ear.until("a steady beat", () => Math.abs(times.at(-1) - times.at(-2) - period) < 0.003);
+    return times.at(-1);
   },
 
   async frames(count) {
@@ -78,7 +90,7 @@ window.ear = {
       ear.audio = this.context;
       ear.audio.audioWorklet.addModule("/recorder.js").then(() => {
         const stereo = { numberOfOutputs: 0, channelCount: 2, channelCountMode: "explicit" };
-        const recorder = new AudioWorkletNode(ear.audio, "recorder", stereo);
+        const recorder = new AudioWorkletNode(ear.audio, ear.processor, stereo);
         recorder.port.onmessage = event => ear.onBlock(event.data);
         connect.call(this, recorder);
       });

@@ -5,3 +5,18 @@ registerProcessor("recorder", class extends AudioWorkletProcessor {
     return true;
   }
 });
+
+// Posts only when each click begins, which is far less work for a page that has been slowed.
+registerProcessor("onsets", class extends AudioWorkletProcessor {
+  lastLoud = -1;
+
+  process([[left]]) {
+    left?.forEach((sample, i) => {
+      if (Math.abs(sample) <= 0.02) return;
+      const time = currentTime + i / sampleRate;
+      if (time - this.lastLoud > 0.01) this.port.postMessage(time);
+      this.lastLoud = time;
+    });
+    return true;
+  }
+});

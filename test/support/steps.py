@@ -30,9 +30,29 @@ def enter(tab, selector, text):
 
 
 def shown_error_ms(tab):
+    """It's None if the page says that it can't judge the tap."""
     headline = tab.run("ear.frames(2).then(() => document.querySelector('.report h2').textContent)")
+    if headline == "Can’t judge that tap":
+        return None
     if headline == "On time":
         return 0
     number, _, verdict = headline.partition(" ms ")
     assert verdict in ["early", "late"], headline
     return int(number) if verdict == "late" else -int(number)
+
+
+def misjudged_by_ms(tab, bpm, count):
+    """Taps A after each of some clicks at this tempo, and gives how far out each verdict was."""
+    period = 60 / bpm
+    cut = tab.run(f"ear.steadyCut({period})")
+    found = []
+    for _ in range(count):
+        late = tab.run(f"ear.tapLate('a', {cut}, {period}, 0.15)")
+        shown = shown_error_ms(tab)
+
+        # A slow machine may tap so late that the next cut is nearer.
+        error = (late + period / 2) % period - period / 2
+        if shown == 0 and abs(error) <= 0.04:
+            error = 0
+        found.append(None if shown is None else round(shown - 1000 * error))
+    return found
