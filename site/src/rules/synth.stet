@@ -27,6 +27,10 @@ pub type Synth {
   sample_rate: F64,
   voices: List<Voice>,
   is_muted: Bool = false,
+  // The synth can't read the audio clock. So at an agreed second on that clock, its input changes
+  // to the number of that second, and it counts samples from there.
+  cue: F64 = 0.0,
+  samples_since_cue: Int = 0,
 }
   claim @voices.size == voice_count
 
@@ -69,7 +73,21 @@ pub fn Synth.obey(edit self, orders: Orders) {
   }
 }
 
-// Fills a block with left and right samples in turn.
+// The spindle is at this position at this second on the audio clock, and turns on at this speed.
+// That second is counted from `cue`, and means nothing until the cue has come.
+pub data Progress { position: Int, seconds: F64, speed: F64, cue: F64 }
+
+// A glide ends up where the spindle would if it kept its speed that long, and then changed at once.
+pub fn Synth.progress(self) -> Progress {
+  Progress {
+    position: @position + cuts.to_ticks(@speed * glide_seconds),
+    seconds: @cue + F64(@samples_since_cue) / @sample_rate + glide_seconds,
+    speed: @wanted_speed,
+    cue: @cue,
+  }
+}
+
+// Reads a block of input, and fills it with left and right samples in turn.
 pub fn Synth.fill(edit self, edit block: [F32]) {
   // A held pancake clicks once for each cut that passes, and any other doesn't click at all.
   claim clicked_at_each_cut(old @voices, @voices, old @position, @position)
@@ -82,11 +100,17 @@ pub fn Synth.fill(edit self, edit block: [F32]) {
   }
 
   for frame in 0..block.size / 2 {
+    @keep_time(F64(block[2 * frame]))
     @turn_one_sample()
     (left, right) = @mix()
     block[2 * frame] = F32(left)
     block[2 * frame + 1] = F32(right)
   }
+}
+
+fn Synth.keep_time(edit self, input: F64) {
+  if input != @cue { (@cue, @samples_since_cue) = (input, 0) }
+  @samples_since_cue += 1
 }
 
 fn Synth.turn_one_sample(edit self) {

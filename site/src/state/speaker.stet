@@ -3,7 +3,9 @@ import browser
 import sound
 import ../rules/latency { Output }
 import ../rules/spindle { Reading }
-import ../rules/synth { Orders, Synth }
+import ../rules/synth { Orders, Progress, Synth }
+
+const cue_lead_seconds = 0.02
 
 pub port Speaker {
   // A browser allows sound only during a click or a key press, so each of those calls this.
@@ -68,6 +70,7 @@ task run_synth {
 
   node.connect(audio.destination)
   var was_running = false
+  var cue: F64? = none
   loop {
     await until @outbox is not none
     (orders, position) = @outbox.take() else continue
@@ -75,19 +78,37 @@ task run_synth {
     // The synth stands still while the browser holds the sound back, so it has to catch up.
     if not was_running { await kept.run((edit it) => it.jump_to(position, orders)) }
     was_running = audio.state == :running
-    asked_at = audio.current_time
-    reached = await kept.run((edit it) => {
+    if cue is none { cue = send_cue(audio, node) }
+    progress = await kept.run((edit it) => {
       it.obey(orders)
-      it.position
+      it.progress()
     })
 
-    if was_running { @inbox = reading(audio, reached, asked_at) }
+    if was_running and progress.cue == cue { @inbox = reading(audio, progress) }
   }
 }
 
-fn reading(audio: AudioContext, position: Int, asked_at: F64) -> Reading? {
-  answered_at = audio.current_time
+// Tells the synth the time through its input, which a busy page can't hold up as it can a message.
+// This returns the second that it's told, which has to fit in a sample.
+fn send_cue(audio: AudioContext, synth_node: AudioNode) -> F64 {
+  source = ConstantSourceNode(audio, offset: 0)
+  source.connect(synth_node)
+  source.start()
+  loop {
+    cue = F64(F32(audio.current_time + cue_lead_seconds))
+    source.offset.set_value_at_time(cue, cue)
+
+    // A cue that was set too late comes at some other time, so it needs another.
+    if audio.current_time < cue { return cue }
+  }
+}
+
+fn output_of(audio: AudioContext) -> Output? {
   stamp = audio.get_output_timestamp()
-  output = Output { audio_seconds: try stamp.context_time, page_ms: try stamp.performance_time }
-  Reading { position, time: try output.heard_at(asked_at, answered_at) }
+  Output { audio_seconds: try stamp.context_time, page_ms: try stamp.performance_time }
+}
+
+fn reading(audio: AudioContext, progress: Progress) -> Reading? {
+  output = try output_of(audio)
+  Reading { position: progress.position, time: try output.heard_at(progress.seconds) }
 }
