@@ -48,20 +48,21 @@ def a_verdict_is_right_after_each_change_of_speed(tab):
         assert judged and max(map(abs, judged)) <= 20
 
 
-def a_sound_that_cannot_be_timed_leaves_a_tap_unjudged_until_it_is_muted(tab):
-    take_over(tab, NO_OUTPUT_CLOCK)
-    tab.run("ear.steadyCut(0.5)")
-    tab.press("a")
-    assert shown_error_ms(tab) is None
-    assert tab.run("document.querySelectorAll('.mark').length") == 0
-    tab.press("m")
-    tab.press("a")
-    assert shown_error_ms(tab) is not None
+def a_sound_that_cannot_be_timed_leaves_a_tap_unjudged_until_it_stops(tab):
+    for stop in [lambda: tab.press("m"), lambda: tab.run("ear.audio.suspend()")]:
+        take_over(tab, NO_OUTPUT_CLOCK)
+        tab.run("ear.steadyCut(0.5)")
+        tab.press("a")
+        assert shown_error_ms(tab) is None
+        assert tab.run("document.querySelectorAll('.mark').length") == 0
+        stop()
+        tab.press("a")
+        assert shown_error_ms(tab) is not None
 
 
 TESTS = [
     a_verdict_is_right_after_each_change_of_speed,
-    a_sound_that_cannot_be_timed_leaves_a_tap_unjudged_until_it_is_muted,
+    a_sound_that_cannot_be_timed_leaves_a_tap_unjudged_until_it_stops,
 ]
 
 with open_tab() as browser_tab:

@@ -1,5 +1,6 @@
 import test_tabs { BrowserTab, css, open_blank_tab, open_tab, wait }
 import ./rules/headphones { Press }
+import ./rules/hearing { Hearing }
 import ./rules/spindle { Reading, Spindle }
 import ./rules/synth { Orders }
 import ./rules/trail { Trail }
@@ -11,6 +12,8 @@ pub FakeSpeaker is Speaker {
   fn wake(self) {}
 
   fn play(self, _orders: Orders, _position: Int) -> Reading? { none }
+
+  fn hear(self, _time: F64) -> Hearing { :silence }
 
   fn is_broken(self) -> Bool { not @works }
 }

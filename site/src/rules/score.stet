@@ -67,6 +67,19 @@ pub fn marks(attempt: Attempt) -> List<Mark> {
   found
 }
 
+// A tap that couldn't be judged may have been for any cut between the taps on each side of it, so
+// none of those is missed. `gaps` has the number of taps that came before each such one.
+pub fn excuse(shown: [Mark], attempt: Attempt, gaps: [Int]) -> List<Mark> {
+  claim every mark in result { shown.has(mark) }
+  claim every mark in shown { mark.verdict == :missed or result.has(mark) }
+
+  inner = gaps.filter(gap => 0 < gap < attempt.taps.size)
+  shown.filter(mark => {
+    mark.verdict != :missed
+      or not inner.any(gap => attempt.taps[gap - 1].cut < mark.cut < attempt.taps[gap].cut)
+  })
+}
+
 // The first cut that was tapped with no rest between it and `latest`.
 fn first_since_rest(attempt: Attempt, latest: Int) -> Int {
   proved require is_tapped(latest, attempt)

@@ -132,8 +132,13 @@ pub fn Spindle.release_crank(edit self) {
 // The position that's heard at this time.
 pub data Reading { position: Int, time: F64 }
 
-// The sound has a clock of its own, and taps have to be judged by what's heard. Each reading is a
-// few milliseconds out, so a small gap is closed a little at a time.
+// A spindle that passes through this reading, at this speed.
+pub fn Spindle.passing(reading: Reading, speed: F64) -> Spindle {
+  Spindle { ..Spindle(speed), position: reading.position, time: reading.time }
+}
+
+// The sound has a clock of its own, which the picture follows. Each reading is a few milliseconds
+// out, so a small gap is closed a little at a time.
 pub fn Spindle.align(edit self, reading: Reading) {
   gap = reading.position - @position_at(reading.time)
   is_small = cuts.to_turns(gap).abs() < @speed() * small_gap_seconds

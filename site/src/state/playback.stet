@@ -1,4 +1,5 @@
 // Tells the speaker what to play, and keeps the picture in step with what's heard.
+import ../rules/hearing { Hearing }
 import ../rules/pancakes { Topping }
 import ../rules/synth { Orders, Part }
 import ./forks
@@ -22,6 +23,11 @@ fn part_for(topping: Topping) -> Part {
 }
 
 pub fn toggle_mute() { @is_muted = not @is_muted }
+
+pub fn hear(time: F64) -> Hearing {
+  has_clicks = not @is_muted and @orders.parts.any(it => it.is_held)
+  if has_clicks { Speaker.hear(time) } else { :silence }
+}
 
 task send_orders {
   restart on @orders, motion.shaft.time

@@ -1,5 +1,7 @@
-import test_tabs { css, open_tab, role }
-import ../helpers { FakeSpeaker, last_orders, sounding }
+import test_tabs { BrowserTab, css, open_tab, role }
+import ../helpers { FakeSpeaker, figures, last_orders, play, sounding }
+import ../rules/hearing { Sound }
+import ../rules/synth { Progress }
 
 with test_tabs, Speaker = FakeSpeaker {}
 
@@ -36,4 +38,50 @@ test "the sound can be muted and brought back" {
 
 test "a browser that can't make the sound says so" with Speaker = FakeSpeaker { works: false } {
   expect open_tab("/").has_text(role(:alert), "can’t make the sound")
+}
+
+// A cut passes every 500 ms in the picture, and Blueberry is clicking.
+fn take_over_strawberry() -> BrowserTab {
+  tab = open_tab("/")
+  tab.set_frame_rate(4)
+  tab.click("Tap Strawberry")
+  tab
+}
+
+// She's hearing this second of a sound that has kept one speed since it left the starting line.
+fn steady_sound(seconds: F64, speed: F64) -> Hearing {
+  answers = [Progress { position: 0, seconds: 0.0, speed, cue: 0.0 }]
+  :playing(Sound { seconds, answers, ordered_speed: speed })
+}
+
+test "a tap goes by the sound, wherever the picture is" {
+  tab = take_over_strawberry()
+  Speaker.hear.answer_next(steady_sound(0.65, 0.5))
+  play(tab, [(500, "s")], 0, 600)
+  expect figures(tab, "strawberry") == ["150 ms late", "Late 1", "Streak: 0. Best: 0."]
+}
+
+test "a tap that can't be judged sounds and says so, and its cut isn't missed" {
+  heard =
+    each(Hearing.unclear, steady_sound(-1.0, 0.5), steady_sound(0.0, 0.0), steady_sound(1.0, 65.0))
+  tab = take_over_strawberry()
+  play(tab, [(500, "s")], 0, 600)
+  Speaker.hear.answer_next(heard)
+  play(tab, [(1000, "s")], 600, 1100)
+  expect figures(tab, "strawberry") == ["Can’t judge that tap", "On time 1", "Streak: 1. Best: 1."]
+  expect tab.has_text(css(".advice"), "can’t tell what you were hearing")
+  expect last_orders().parts[1].taps == 2
+  play(tab, [(1500, "s")], 1100, 1600)
+  expect figures(tab, "strawberry") == ["On time", "On time 2", "Streak: 1. Best: 1."]
+
+  // A cut that she really skips still is.
+  play(tab, [(2500, "s")], 1600, 2600)
+  expect figures(tab, "strawberry") == ["On time", "On time 3", "Missed 1", "Streak: 1. Best: 1."]
+}
+
+test "with the sound muted, or no fork down, a tap goes by the picture" {
+  tab = take_over_strawberry()
+  tab.click(each("Mute", "Pin Blueberry"))
+  play(tab, [(600, "s")], 0, 700)
+  expect Speaker.hear.calls.is_empty() and tab.is_visible("100 ms late")
 }

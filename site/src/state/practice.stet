@@ -1,5 +1,6 @@
 // The parts that the player has taken over, if any.
 import ../rules/headphones { Delay, Press }
+import ../rules/hearing { Hearing }
 import ../rules/pancakes { Pancake, Topping }
 import ../rules/score { Mark }
 import ../rules/taps { Attempt }
@@ -7,6 +8,7 @@ import ../rules/tempo { Zone }
 import ./climbing
 import ./forks
 import ./motion
+import ./playback
 
 // One for each hand.
 pub const most_parts = 2
@@ -14,11 +16,14 @@ pub const most_parts = 2
 // How long the fork is drawn down for after a tap.
 const jab_ms = 90.0
 
+// One of her taps, which is in the attempt if it could be judged. It keeps the pointer that made it
+// for as long as that's down and may yet scroll.
+pub data Stroke { is_judged: Bool, pointer: Int? }
+
 pub data Session {
   key topping: Topping,
   attempt: Attempt,
-  // For each press, the pointer that made it, for as long as that's down and may yet scroll.
-  pointers: List<Int?> = [],
+  strokes: List<Stroke> = [],
   // The speaker clicks as this rises, so it still counts a press that has been taken back.
   clicks: Int = 0,
   tapped_at: F64? = none,
@@ -28,7 +33,10 @@ pub data Session {
 pub var sessions: List<Session> = []
 
 tested claim @sessions.size <= most_parts
-tested claim every session in @sessions { session.pointers.size == session.attempt.presses.size }
+
+tested claim every session in @sessions {
+  session.strokes.count(it => it.is_judged) == session.attempt.presses.size
+}
 
 // How late her headphones are. It outlasts her parts.
 pub var delay: Delay = 0
@@ -38,7 +46,18 @@ tested claim every session in @sessions { session.attempt.delay == @delay }
 // Her parts in the order of their pancakes and keys, so that her left hand's is on the left.
 pub live left_to_right = Topping.all.filter(it => is_mine(it))
 
-live marks_by_place = @sessions.map(it => score.marks(it.attempt))
+live marks_by_place = @sessions.map(it => it.marks())
+
+fn Session.marks(self) -> List<Mark> {
+  var gaps = List<Int>()
+  for index, stroke in @strokes {
+    if not stroke.is_judged { gaps.push(index - gaps.size) }
+  }
+
+  score.excuse(score.marks(@attempt), @attempt, gaps)
+}
+
+pub fn Session.is_last_tap_unjudged(self) -> Bool { @strokes.last()?.is_judged == false }
 
 pub fn Session.zone(self) -> Zone { tempo.zone(motion.rate(@attempt.slices)) }
 
@@ -109,9 +128,18 @@ pub fn press(grip: forks.Grip, topping: Topping, time: F64) {
 }
 
 pub fn tap(topping: Topping, time: F64, pointer: Int? = none) {
-  // A tap is recorded with that very time, and with how the spindle was turning up to then.
+  record(topping, time, pointer, playback.hear(time))
+}
+
+fn record(topping: Topping, time: F64, pointer: Int?, hearing: Hearing) {
+  // A tap is judged by what she heard. It goes by the picture only in silence, and then with that
+  // very time, and with how the spindle was turning up to then.
   claim before Attempt.tap(_, pressed) {
-    identical(pressed, Press(time, old motion.shaft, old motion.past))
+    match hearing {
+      :playing(sound) => identical(some(pressed), sound.press())
+      :silence => identical(pressed, Press(time, old motion.shaft, old motion.past))
+      :unclear => false
+    }
   }
 
   // Every tap is at a speed for which Attempt.tap is proved to give the right error.
@@ -121,7 +149,14 @@ pub fn tap(topping: Topping, time: F64, pointer: Int? = none) {
     part.topping == topping and tempo.zone(old motion.speed * F64(part.attempt.slices)) == :beat
   }
 
-  claim Attempt.tap.calls.size == if is_a_beat { 1 } else { 0 }
+  spec is_heard_as_a_beat = hearing is :playing(sound)
+    and sound.press() is some(heard)
+    and every part in old @sessions {
+      part.topping != topping or tempo.zone(heard.shaft.speed() * F64(part.attempt.slices)) == :beat
+    }
+
+  claim Attempt.tap.calls.size <= if is_a_beat { 1 } else { 0 }
+  claim if is_a_beat and (hearing is :silence or is_heard_as_a_beat) { Attempt.tap.calls.size == 1 }
 
   // Her other part is left just as it was. Its marks, tally and streak come from nothing else.
   claim @sessions.size == old @sessions.size
@@ -129,16 +164,31 @@ pub fn tap(topping: Topping, time: F64, pointer: Int? = none) {
 
   place = @sessions.find_where(it => it.topping == topping and it.zone() == :beat) else return
   edit session = @sessions[place]
-  session.attempt.tap(Press(time, motion.shaft, motion.past))
-  session.pointers.push(pointer)
+  timed = timing(hearing, time, session.attempt.slices)
+  if timed is some(pressed) { session.attempt.tap(pressed) }
+  session.strokes.push(Stroke { is_judged: timed is not none, pointer })
   session.clicks += 1
   session.tapped_at = time
 }
 
-// Which part this pointer has tapped and is still down on, and which of its presses that was.
-fn find_press(pointer: Int) -> (Int, Int)? {
+// The sound can still be at rest, or a chord, when the picture is already a beat.
+fn timing(hearing: Hearing, time: F64, slices: Int) -> Press? {
+  match hearing {
+    :silence => Press(time, motion.shaft, motion.past)
+    :unclear => none
+    :playing(sound) => {
+      heard = try sound.press()
+      if tempo.zone(heard.shaft.speed() * F64(slices)) == :beat { heard } else { none }
+    }
+  }
+}
+
+// Which part this pointer has tapped and is still down on, and which of its strokes that was.
+fn find_stroke(pointer: Int) -> (Int, Int)? {
   for place, session in @sessions {
-    if session.pointers.find(pointer) is some(index) { return (place, index) }
+    if session.strokes.find_where(it => it.pointer == pointer) is some(index) {
+      return (place, index)
+    }
   }
 
   none
@@ -146,14 +196,15 @@ fn find_press(pointer: Int) -> (Int, Int)? {
 
 // Once its pointer has lifted, a tap is there to stay.
 pub fn lift(pointer: Int) {
-  (place, index) = find_press(pointer) else return
-  @sessions[place].pointers[index] = none
+  (place, index) = find_stroke(pointer) else return
+  @sessions[place].strokes[index].pointer = none
 }
 
 // A tap has to sound as the finger lands, and only later does the browser say that it's a scroll.
 pub fn take_back(pointer: Int) {
-  (place, index) = find_press(pointer) else return
+  (place, index) = find_stroke(pointer) else return
   edit session = @sessions[place]
-  _ = session.pointers.remove(index)
-  session.attempt.take_back(index)
+  if session.strokes.remove(index).is_judged {
+    session.attempt.take_back(session.strokes[..index].count(it => it.is_judged))
+  }
 }

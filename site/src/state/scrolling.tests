@@ -206,3 +206,14 @@ test "a finger sets the slider by lifting or by sliding along it, but not by scr
   tab.finger_move("Speed", 0.0, 8.0)
   expect rates(tab) == ["at rest", "at rest"]
 }
+
+test "a scroll is taken back just the same where a tap couldn't be judged" {
+  set_time_limit(120s)
+  tab = take_over(["Strawberry"])
+  Speaker.hear.answer_next(:unclear)
+  tap_strawberry(tab, [500, 600])
+  wait(400ms)
+  if each(true, false) { Speaker.hear.answer_next(:unclear) }
+  scroll_from(tab, "#dish-strawberry")
+  expect figures(tab, "strawberry") == ["100 ms late", "Late 1", "Streak: 0. Best: 0."]
+}

@@ -1,11 +1,15 @@
 // The device that plays the synth. It's a port so that tests can hear what the page asks for.
 import browser
 import sound
+import ../rules/hearing { Hearing, Sound }
 import ../rules/latency { Output }
 import ../rules/spindle { Reading }
 import ../rules/synth { Orders, Progress, Synth }
 
 const cue_lead_seconds = 0.02
+
+// There's an answer for each frame, so this is two seconds' worth on even the fastest screens.
+const answers_kept = 500
 
 pub port Speaker {
   // A browser allows sound only during a click or a key press, so each of those calls this.
@@ -14,6 +18,9 @@ pub port Speaker {
   // Gives the spindle's position in the sound, if that has been read since the last call.
   // `position` is where to start if the sound is just beginning.
   play(orders: Orders, position: Int) -> Reading?
+
+  // What's reaching her ears at this time on the page's clock.
+  hear(time: F64) -> Hearing
   is_broken() -> Bool
 }
 
@@ -24,6 +31,8 @@ pub WebAudio is Speaker {
 
   fn play(self, orders: Orders, position: Int) -> Reading? { exchange(orders, position) }
 
+  fn hear(self, time: F64) -> Hearing { hearing_at(time) }
+
   fn is_broken(self) -> Bool { has_failed() }
 }
 
@@ -32,11 +41,22 @@ var is_unavailable = false
 var outbox: (Orders, Int)? = none
 var inbox: Reading? = none
 
+// The speed that the synth was last given. It's none until the synth has started.
+var ordered_speed: F64? = none
+var answers: List<Progress> = []
+
 fn has_failed() -> Bool { @is_unavailable }
 
 fn exchange(orders: Orders, position: Int) -> Reading? {
   @outbox = (orders, position)
   @inbox.take()
+}
+
+fn hearing_at(time: F64) -> Hearing {
+  (some(audio), some(speed)) = (@context, @ordered_speed) else return :silence
+  if audio.state != :running { return :silence }
+  seconds = output_of(audio)?.made_at(time) else return :unclear
+  :playing(Sound { seconds, answers: @answers, ordered_speed: speed })
 }
 
 action resume() {
@@ -74,9 +94,14 @@ task run_synth {
   loop {
     await until @outbox is not none
     (orders, position) = @outbox.take() else continue
+    @ordered_speed = orders.speed
 
     // The synth stands still while the browser holds the sound back, so it has to catch up.
-    if not was_running { await kept.run((edit it) => it.jump_to(position, orders)) }
+    if not was_running {
+      @answers = []
+      await kept.run((edit it) => it.jump_to(position, orders))
+    }
+
     was_running = audio.state == :running
     if cue is none { cue = send_cue(audio, node) }
     progress = await kept.run((edit it) => {
@@ -84,7 +109,10 @@ task run_synth {
       it.progress()
     })
 
-    if was_running and progress.cue == cue { @inbox = reading(audio, progress) }
+    if not was_running or progress.cue != cue { continue }
+    if @answers.size == answers_kept { _ = @answers.remove(0) }
+    @answers.push(progress)
+    @inbox = reading(audio, progress)
   }
 }
 

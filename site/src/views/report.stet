@@ -22,7 +22,7 @@ pub view Report(session: Session) {
         "{session.topping.label} "<kbd>{session.topping.letter}</kbd>
       </p>
       <h2>{headline(session)}</h2>
-      <p class="advice">{advice(@marks)}</p>
+      <p class="advice">{advice(session, @marks)}</p>
       <Tally marks={@marks}/>
       <p class="streak">"Streak: {@streak.current}. Best: {@streak.best}."</p>
       <div class="row">
@@ -83,6 +83,7 @@ view Tally(marks: [Mark]) {
 pub fn headline(session: Session) -> Text {
   if session.zone() == :still { return "Crank it to carry on" }
   if session.zone() != :beat { return "Too fast to tap" }
+  if session.is_last_tap_unjudged() { return "Can’t judge that tap" }
   tap = session.attempt.taps.last() else return "Your turn"
   mark = score.mark_of(tap)
   match mark.verdict {
@@ -93,7 +94,11 @@ pub fn headline(session: Session) -> Text {
   }
 }
 
-fn advice(marks: [Mark]) -> Text {
+fn advice(session: Session, marks: [Mark]) -> Text {
+  if session.is_last_tap_unjudged() {
+    return "The page can’t tell what you were hearing just then."
+  }
+
   averages = score.averages(marks)
     else return "Each tap leaves a mark. Within {score.tolerance_ms} ms of a cut is on time."
 
