@@ -1,6 +1,10 @@
 // Follows the help's way to find a headphone delay.
 import test_tabs { css, open_tab, role }
-import ../helpers { FakeSpeaker, figures, play, set_delay, set_tempo }
+import ../helpers { FakeSpeaker, figures, play, set_delay, set_tempo, steady_press }
+import ../rules/headphones
+import ../rules/score
+import ../rules/taps { Attempt }
+import ../rules/tempo
 import ../state/speaker { Speaker }
 
 with test_tabs, Speaker = FakeSpeaker {}
@@ -21,4 +25,25 @@ test "the help's steps find a long headphone delay on the opening Strawberry" {
   expect tab.has_text(css(".advice"), "were {delay} ms off on average. You tend to drag.")
   set_delay(tab, "{delay}")
   expect figures(tab, "strawberry") == ["On time", "On time 8", "Streak: 8. Best: 8."]
+}
+
+test "at the tempo that the help gives, any delay reads as itself, though her taps wander" {
+  set_time_limit(120s)
+  tab = open_tab("/")
+  tab.click("How it works")
+  words = tab.texts(css("dialog p", showing: "Wireless headphones")).join("").words().list()
+  bpm = tempo.parse_bpm(words[(words.find("bpm") else panic("the help gives no tempo")) - 1])
+    else panic("that tempo can't be typed")
+
+  for slices in 1..=16 {
+    for delay in 0..=headphones.most_ms {
+      var attempt = Attempt(slices)
+      for cut, wander in [-score.tolerance_ms, score.tolerance_ms] {
+        time = cut * 60_000 / bpm + delay + wander
+        attempt.tap(steady_press(time, tempo.speed_for(bpm, slices)))
+      }
+
+      expect (slices, score.averages(score.marks(attempt))?.lean_ms) == (slices, some(F64(delay)))
+    }
+  }
 }
