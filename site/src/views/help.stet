@@ -36,10 +36,10 @@ pub view Help() {
       </p>
       <p>
         <b>"Wireless headphones. "</b>
-        "They can bring the clicks late, so that you seem to drag. Take a slow part, and with "
-        "Headphone delay at 0, tap along by ear. Then type there how late you were on average, up "
-        "to 500 ms, and press Enter. Your marks move to match, so you can try another number "
-        "without tapping again."
+        "They can bring the clicks late, so that you seem to drag. Take a part, pin it, type 50 "
+        "bpm for it, and wipe the plate. With Headphone delay at 0, tap along by ear. Then type "
+        "there how late you were on average, up to 500 ms, and press Enter. Your marks move to "
+        "match, so you can try another number without tapping again."
       </p>
       <shortcuts.Sheet commands={keys.commands}/>
       <button class="primary" on.click={keys.show_help(false)}>"Back to breakfast"</button>
