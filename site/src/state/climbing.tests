@@ -279,3 +279,43 @@ test "a delay of several turns holds the count back, and loses none of them" {
   play(tab, taps, 1720, 1860)
   expect progress(tab) == "408 bpm, Clean turns: 0 of 4."
 }
+
+fn climb_alone(label: Str) -> BrowserTab {
+  tab = open_tab("/")
+  tab.set_frame_rate(4)
+  tab.click("Tap {label}")
+  tab.click("Climb")
+  tab
+}
+
+test "typing a tempo that Climb has reached changes nothing, under either pancake" {
+  set_time_limit(120s)
+  tab = climb_alone("Strawberry")
+  at_128 = 10_000.0 + 4.0 * 240_000.0 / 124.0
+  taps = in_time("s", 4, 2000.0, 2000.0, 4)
+    + in_time("s", 4, 10_000.0, 240_000.0 / 124.0, 4)
+    + in_time("s", 4, at_128, 1875.0, 4)
+  play(tab, taps, 0, 23_600)
+  expect progress(tab) == "96 bpm, 128 bpm, Clean turns: 3 of 4."
+  if each(true, false) {
+    for (label, bpm) in [("Strawberry", "128"), ("Blueberry", "96")] { set_tempo(tab, label, bpm) }
+
+    expect progress(tab) == "96 bpm, 128 bpm, Clean turns: 3 of 4."
+    play(tab, taps, 23_600, 25_600)
+    expect progress(tab) == "99 bpm, 132 bpm, Clean turns: 0 of 4."
+  } else {
+    set_tempo(tab, "Strawberry", "129")
+    expect progress(tab) == "97 bpm, 129 bpm, Clean turns: 0 of 4."
+  }
+}
+
+test "typing a tempo that's only shown rounded to that number is a change" {
+  set_time_limit(120s)
+  tab = climb_alone("Blueberry")
+  taps = in_time("a", 3, 2000.0, 2000.0, 4) + in_time("a", 3, 10_000.0, 180_000.0 / 94.0, 2)
+  play(tab, taps, 0, 14_100)
+  set_tempo(tab, "Blueberry", "94")
+  expect progress(tab) == "94 bpm, 125 bpm, Clean turns: 2 of 4."
+  set_tempo(tab, "Strawberry", "125")
+  expect progress(tab) == "94 bpm, 125 bpm, Clean turns: 0 of 4."
+}
