@@ -36,3 +36,26 @@ test "a step is 4 bpm, and stops at 480, on any pancake" {
 test "a speed that's already past 480 bpm is left alone" {
   for speed in [2.0000001, 50.0] { expect faster(speed, 4) == speed }
 }
+
+// The claims on motion.set_speed rely on these two bounds.
+test "after any steps, a typed tempo is within rounding of the speed only if it's just the same" (
+  first: (tempo.Bpm, Slices),
+  climbs: List<(Slices, u8)>,
+) {
+  var speed = tempo.speed_for(first.0, first.1)
+
+  // In 720,720ths of a turn a minute, every such speed is a whole number.
+  var exact = first.0 * 720_720 / first.1
+  for (slices, steps) in climbs {
+    for _ in 0..steps {
+      speed = faster(speed, slices)
+      exact = max(exact, min(exact + 4 * 720_720 / slices, 480 * 720_720 / slices))
+    }
+  }
+
+  for slices in 1..=16 {
+    shown = tempo.Bpm.of((exact * slices + 360_360) / 720_720) else continue
+    gap = (tempo.speed_for(shown, slices) - speed).abs()
+    expect if shown * 720_720 == exact * slices { gap <= 1e-9 } else { gap >= 2.2e-8 }
+  }
+}

@@ -319,3 +319,21 @@ test "typing a tempo that's only shown rounded to that number is a change" {
   set_tempo(tab, "Strawberry", "125")
   expect progress(tab) == "94 bpm, 125 bpm, Clean turns: 0 of 4."
 }
+
+test "nor is it a change to ask for the speed in force after a trip through the crank's gears" {
+  (bpm, trip, again): (Text, List<Move>, Move) = each(
+    ("120", [:press("right"), :press("left")], :type_tempo("120")),
+    ("480", [:press("left"), :press("right")], :type_tempo("480")),
+    ("30", [:press("right"), :press("left")], :click("Ease to a beat")),
+  )
+
+  tab = open_tab("/?slices=1")
+  tab.set_frame_rate(20)
+  tab.click("Tap Blueberry")
+  make(tab, [Move.type_tempo(bpm)] + trip + [Move.click("Climb")])
+  turn_ms = 60_000 / (bpm.to_int() else panic("not a tempo"))
+  play(tab, [(turn_ms, "a")], 0, 2 * turn_ms + 60)
+  make(tab, [again])
+  wait(55ms)
+  expect progress(tab) == "{bpm} bpm, Clean turns: 1 of 4."
+}

@@ -52,7 +52,14 @@ pub fn rate(slices: Int) -> F64 { @speed * F64(slices) }
 
 pub fn set_pace(pace: F64) { change((edit it) => it.set_pace(pace)) }
 
-pub fn set_speed(wanted_speed: F64) { change((edit it) => it.set_speed(wanted_speed)) }
+pub fn set_speed(wanted_speed: F64) {
+  // The speed in force costs her no clean turns, however it was rounded. Any other tempo does.
+  spec gap = (wanted_speed - (old @shaft).speed()).abs()
+  claim if wanted_speed >= 0.01 and gap <= 1e-9 { climbing.start_over never called }
+  claim if wanted_speed >= 0.01 and gap >= 2.2e-8 { climbing.start_over.calls.size == 1 }
+
+  change((edit it) => it.set_speed(wanted_speed))
+}
 
 // This is Climb's own change of speed, and not hers.
 pub fn climb_to(wanted_speed: F64) {
