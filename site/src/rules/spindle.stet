@@ -28,6 +28,10 @@ pub fn speed_at(pace: F64) -> F64 { (gearing * pace).sinh() / gearing }
 
 pub fn pace_for(speed: F64) -> F64 { (gearing * speed).asinh() / gearing }
 
+// Steps of Climb's, or a trip through the gears, can round a speed by up to about half of this. But
+// whole tempos and steps on any pancakes are 1/720,720 of a turn a minute apart, which is 2.3e-8.
+pub fn is_same_speed(one: F64, other: F64) -> Bool { (one - other).abs() < 2e-8 }
+
 // `wound` is how far the hand has turned the crank since the last frame.
 type Drive = coasting | sweeping(to_pace: F64) | by_hand(wound: F64, hand_pace: F64)
 

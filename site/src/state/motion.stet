@@ -34,7 +34,7 @@ task turn {
 fn change(how: fn(edit Spindle)) {
   before = @shaft
   how(edit @shaft)
-  if @speed == before.speed() { return }
+  if spindle.is_same_speed(@shaft.speed(), before.speed()) { return }
   @past.add(before, @shaft.time)
   climbing.start_over()
 }
