@@ -1,5 +1,5 @@
 import test_tabs { BrowserTab, css, open_blank_tab, wait }
-import ../helpers { FakeSpeaker, open_on_phone }
+import ../helpers { FakeSpeaker, open_on_phone, slice_counts }
 import ../state/speaker { Speaker }
 
 with test_tabs, Speaker = FakeSpeaker {}
@@ -111,4 +111,17 @@ test "the words Add a pancake stay clear of their ring, with any batch" {
     expect ring.height.is_near(ring.width, 0.1) and across.hypot(down) <= radius - 5.0
     tab.tap("Add a pancake")
   }
+}
+
+test "at 320 wide, a touch near the edge of a pancake's + adds a slice to that pancake" {
+  tab = open_on_phone("/?slices=4-5-6", 320, 800)
+  plus = tab.bounding_box("More Blueberry slices")
+  stations = tab.bounding_box(css(".stations"))
+  tab.finger_down(
+    css(".stations"),
+    plus.x + plus.width - 6.0 - stations.x,
+    plus.y + plus.height / 2.0 - stations.y,
+  )
+  tab.finger_up()
+  expect slice_counts(tab) == ["5", "5", "6"]
 }
