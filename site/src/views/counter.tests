@@ -1,4 +1,4 @@
-import test_tabs { BrowserTab, css, open_blank_tab, wait }
+import test_tabs { BoundingBox, BrowserTab, css, open_blank_tab, wait }
 import ../helpers { FakeSpeaker, open_on_phone, slice_counts }
 import ../state/speaker { Speaker }
 
@@ -124,4 +124,32 @@ test "at 320 wide, a touch near the edge of a pancake's + adds a slice to that p
   )
   tab.finger_up()
   expect slice_counts(tab) == ["5", "5", "6"]
+}
+
+// Neighbors that only touch can overlap by a rounding error.
+fn inside(box: BoundingBox) -> BoundingBox {
+  BoundingBox { x: box.x + 0.1, y: box.y + 0.1, width: box.width - 0.2, height: box.height - 0.2 }
+}
+
+test "from 320 wide up, every control on the counter is whole and clear of the others" {
+  set_time_limit(240s)
+  tab = open_on_phone("/?slices={each("3-4", "4-5-6", "4-5-6-7", "12-13-14-15-16")}", 320, 800)
+  tab.click("Tap Blueberry")
+  for width in 320..=1100 by 10 {
+    tab.resize(width, 800)
+    counter = tab.bounding_box(css(".counter"))
+    removers = tab.bounding_boxes(css(".eat")).map(inside)
+    dishes = tab.bounding_boxes(css(".station .dish")).map(inside)
+    others =
+      tab.bounding_boxes(css(".counter :is(button:not(.eat, .dish), input, .crank)")).map(inside)
+    boxes = removers + dishes + others
+    for i, box in boxes {
+      is_whole = counter.x <= box.x and box.x + box.width <= counter.x + counter.width
+
+      // A pancake's × stands in the empty corner of its own picture.
+      own = if i < removers.size { dishes[i] } else { box }
+      covered = boxes[i + 1..].filter(it => it != own and it.overlaps(box))
+      expect (width, box, is_whole, covered) == (width, box, true, [])
+    }
+  }
 }
