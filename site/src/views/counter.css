@@ -115,7 +115,7 @@
 
 .counter :global(.dish > svg) { width: 100%; height: 100%; overflow: visible; }
 
-.stations > .vacancy { flex-grow: 0.6; }
+.stations > .vacancy { flex-grow: 0.6; min-width: 5.2rem; }
 
 .counter .vacancy button {
   --size: clamp(5rem, 10cqw, 6.5rem);
