@@ -1,4 +1,5 @@
 // The parts that the player has taken over, if any.
+import ../rules/cuts { Slices }
 import ../rules/headphones { Delay, Press }
 import ../rules/hearing { Hearing }
 import ../rules/pancakes { Pancake, Topping }
@@ -172,15 +173,16 @@ fn record(topping: Topping, time: F64, pointer: Int?, hearing: Hearing) {
 }
 
 // The sound can still be at rest, or a chord, when the picture is already a beat.
-fn timing(hearing: Hearing, time: F64, slices: Int) -> Press? {
-  match hearing {
+fn timing(hearing: Hearing, time: F64, slices: Slices) -> Press? {
+  claim if result is some(pressed) { 0.001 <= pressed.shaft.speed() <= 10.0 }
+
+  pressed = match hearing {
     :silence => Press(time, motion.shaft, motion.past)
-    :unclear => none
-    :playing(sound) => {
-      heard = try sound.press()
-      if tempo.zone(heard.shaft.speed() * F64(slices)) == :beat { heard } else { none }
-    }
+    :unclear => return none
+    :playing(sound) => try sound.press()
   }
+
+  if tempo.zone(pressed.shaft.speed() * F64(slices)) == :beat { pressed } else { none }
 }
 
 // Which part this pointer has tapped and is still down on, and which of its strokes that was.
