@@ -1,8 +1,10 @@
 import test_tabs { BrowserTab, css, open_blank_tab, open_tab, wait }
+import ./rules/cuts { Slices }
 import ./rules/headphones { Press }
 import ./rules/hearing { Hearing }
 import ./rules/spindle { Reading, Spindle }
 import ./rules/synth { Orders }
+import ./rules/taps { Attempt }
 import ./rules/trail { Trail }
 import ./state/speaker { Speaker }
 
@@ -21,6 +23,14 @@ pub FakeSpeaker is Speaker {
 // A press at this time, on a spindle that has kept one speed since it left the starting line.
 pub fn steady_press(time_ms: Int, speed: F64) -> Press {
   Press(F64(time_ms), Spindle(speed), Trail())
+}
+
+// Taps at these times, on a spindle that turns at whatever speed passes a cut every 500 ms.
+pub fn tapped_at(times_ms: [Int], slices: Slices = 4) -> Attempt {
+  var attempt = Attempt(slices)
+  for time in times_ms { attempt.tap(steady_press(time, 2.0 / F64(slices))) }
+
+  attempt
 }
 
 pub fn last_orders() -> Orders {
@@ -48,12 +58,20 @@ pub fn open_on_phone(address: Str, width: Int, height: Int) -> BrowserTab {
   tab
 }
 
-// Opens three against four, where a turn takes 2,000 ms, and takes over both of its parts.
-pub fn take_both_parts() -> BrowserTab {
-  tab = open_tab("/")
-  tab.set_frame_rate(4)
-  tab.click("Tap Blueberry")
-  tab.click("Tap Strawberry")
+// Opens the page, and takes over these parts in turn. On the opening three against four, a turn
+// takes 2,000 ms, so Blueberry's cuts pass every 667 ms and Strawberry's every 500.
+pub fn open_with_parts(
+  labels: [Str],
+  address: Str = "/",
+  frame_rate: Int = 4,
+  on_phone: Bool = false,
+) -> BrowserTab {
+  tab = if on_phone { open_on_phone(address, 390, 800) } else { open_tab(address) }
+  tab.set_frame_rate(frame_rate)
+  for label in labels {
+    if on_phone { tab.tap("Tap {label}") } else { tab.click("Tap {label}") }
+  }
+
   tab
 }
 
@@ -86,4 +104,9 @@ pub fn set_tempo(tab: BrowserTab, label: Str, text: Str) {
 pub fn set_delay(tab: BrowserTab, text: Str) {
   tab.type("Headphone delay", text)
   tab.press("enter")
+}
+
+pub fn climb_from(tab: BrowserTab, label: Str, bpm: Str) {
+  set_tempo(tab, label, bpm)
+  tab.click("Climb")
 }

@@ -1,25 +1,17 @@
-import ../helpers { steady_press }
-
-// A cut passes every 500 ms.
-fn tapped_at(times_ms: [Int], slices: Slices) -> Attempt {
-  var attempt = Attempt(slices)
-  for time in times_ms { attempt.tap(steady_press(time, 2.0 / F64(slices))) }
-
-  attempt
-}
+import ../helpers { tapped_at }
 
 test "a turn has the cut on its starting line, even if that's tapped early, and not the next one" {
-  attempt = tapped_at([960, 1540, 1900], 2)
+  attempt = tapped_at([960, 1540, 1900], slices: 2)
   expect [0, 1, 2].map(turn => is_clean(turn, attempt)) == [false, true, false]
 }
 
 test "an early, late, missed or extra tap spoils a turn" {
   times = each([959, 1500], [1000, 1541], [1000, 3000], [1000, 1500, 1500], [800, 1000, 1500])
-  expect not is_clean(1, tapped_at(times, 2))
+  expect not is_clean(1, tapped_at(times, slices: 2))
 }
 
 test "a run ends at the turn under way, and goes back to a bad turn or the first that counts" {
-  attempt = tapped_at([0, 500, 1100, 1500, 2000, 2500, 3000, 3500], 1)
+  attempt = tapped_at([0, 500, 1100, 1500, 2000, 2500, 3000, 3500], slices: 1)
   expect List.filled_by(10, current => clean_turns(attempt, 1, current))
     == [0, 0, 1, 0, 1, 2, 3, 4, 4, 0]
 }

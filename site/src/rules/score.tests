@@ -1,12 +1,4 @@
-import ../helpers { steady_press }
-
-// The spindle turns at whatever speed passes a cut every 500 ms.
-fn tapped_at(times_ms: [Int], slices: cuts.Slices = 4) -> Attempt {
-  var attempt = Attempt(slices)
-  for time in times_ms { attempt.tap(steady_press(time, 2.0 / F64(slices))) }
-
-  attempt
-}
+import ../helpers { tapped_at }
 
 test "each tap is judged by how many milliseconds it is from its cut" {
   found = marks(tapped_at([40, 541, 960, 1459, 1542, 2500]))

@@ -1,6 +1,6 @@
 // Three against four opens at 90 and 120 bpm, where a turn takes 2,000 ms.
 import test_tabs { BrowserTab, css, open_tab, role, wait }
-import ../helpers { FakeSpeaker, figures, play, rates, set_delay, set_tempo, take_both_parts }
+import ../helpers { FakeSpeaker, climb_from, figures, open_with_parts, play, set_delay, set_tempo }
 import ./speaker { Speaker }
 
 with test_tabs, Speaker = FakeSpeaker {}
@@ -14,12 +14,6 @@ fn in_time(key: Str, slices: Int, from: F64, turn_ms: F64, turns: Int) -> List<(
 
 fn both_in_time(from: F64, turn_ms: F64, turns: Int) -> List<(Int, Text)> {
   in_time("a", 3, from, turn_ms, turns) + in_time("s", 4, from, turn_ms, turns)
-}
-
-fn start_climbing() -> BrowserTab {
-  tab = take_both_parts()
-  tab.click("Climb")
-  tab
 }
 
 fn progress(tab: BrowserTab) -> Text { tab.texts(css("#clean-turns, .rate")).join(", ") }
@@ -44,7 +38,8 @@ test "Climb is there while she has a part, and starts off each time" {
 
 test "four clean turns raise her busiest part by 4 bpm, and the others follow" {
   set_time_limit(120s)
-  tab = start_climbing()
+  tab = open_with_parts(["Blueberry", "Strawberry"])
+  tab.click("Climb")
   play(tab, both_in_time(2000.0, 2000.0, 4), 0, 9900)
   expect progress(tab) == "90 bpm, 120 bpm, Clean turns: 3 of 4."
   wait(200ms)
@@ -55,7 +50,8 @@ test "four clean turns raise her busiest part by 4 bpm, and the others follow" {
 
 test "the turn that begins at a step up counts toward the next" {
   set_time_limit(120s)
-  tab = start_climbing()
+  tab = open_with_parts(["Blueberry", "Strawberry"])
+  tab.click("Climb")
 
   // A sweep that has ended mustn't pull the speed back.
   tab.click("Ease to a beat")
@@ -69,7 +65,8 @@ test "the turn that begins at a step up counts toward the next" {
 
 test "an extra tap spoils its turn, which is judged at the line that ends it" {
   set_time_limit(120s)
-  tab = start_climbing()
+  tab = open_with_parts(["Blueberry", "Strawberry"])
+  tab.click("Climb")
   taps = both_in_time(2000.0, 2000.0, 4) + [(4800, Text("a"))]
   play(tab, taps, 0, 5900)
   expect tab.is_visible("Clean turns: 1 of 4.")
@@ -81,7 +78,7 @@ test "an extra tap spoils its turn, which is judged at the line that ends it" {
 
 test "one hand's clean turns don't count without the other's, and none do while Climb is off" {
   set_time_limit(120s)
-  tab = take_both_parts()
+  tab = open_with_parts(["Blueberry", "Strawberry"])
   keys = each("a", "s", "as")
   if keys != "as" { tab.click("Climb") }
   play(tab, both_in_time(2000.0, 2000.0, 4).filter(it => keys.contains(it.1)), 0, 10_100)
@@ -91,11 +88,8 @@ test "one hand's clean turns don't count without the other's, and none do while 
 
 test "Climb stops at 480 bpm, where her taps are still judged" {
   set_time_limit(120s)
-  tab = open_tab("/")
-  tab.set_frame_rate(20)
-  tab.click("Tap Strawberry")
-  set_tempo(tab, "Strawberry", "478")
-  tab.click("Climb")
+  tab = open_with_parts(["Strawberry"], frame_rate: 20)
+  climb_from(tab, "Strawberry", "478")
 
   // A turn takes 502 ms, and then 500.
   turn_ms = 240_000.0 / 478.0
@@ -117,11 +111,8 @@ test "Climb stops at 480 bpm, where her taps are still judged" {
 }
 
 test "the step is her own busiest part's, and not that of a pancake that isn't hers" {
-  tab = open_tab("/?slices=1-4")
-  tab.set_frame_rate(4)
-  tab.click("Tap Blueberry")
-  set_tempo(tab, "Blueberry", "120")
-  tab.click("Climb")
+  tab = open_with_parts(["Blueberry"], address: "/?slices=1-4")
+  climb_from(tab, "Blueberry", "120")
   play(tab, in_time("a", 1, 500.0, 500.0, 4), 0, 2800)
   expect progress(tab) == "124 bpm, 8.3 a second, Clean turns: 0 of 4."
 }
@@ -132,9 +123,7 @@ type Move = click(Text) | press(Text) | type_tempo(Text) | type_delay(Text)
 // She taps Blueberry's one cut every 500 ms, and makes these moves 100 ms into her third turn. This
 // gives the count just afterward, and after the next two starting lines.
 fn counts_after(moves: [Move], first_moves: [Move] = []) -> Text {
-  tab = open_tab("/?slices=1-1-2")
-  tab.set_frame_rate(4)
-  tab.click("Tap Blueberry")
+  tab = open_with_parts(["Blueberry"], address: "/?slices=1-1-2")
   set_tempo(tab, "Blueberry", "120")
   make(tab, first_moves)
   tab.click("Climb")
@@ -196,11 +185,8 @@ test "the count outlasts a pin, the other pancakes, and a tempo that's refused o
 }
 
 test "a sweep or a hand on the crank starts the count again" {
-  tab = open_tab("/?slices=1")
-  tab.set_frame_rate(10)
-  tab.click("Tap Blueberry")
-  set_tempo(tab, "Blueberry", "120")
-  tab.click("Climb")
+  tab = open_with_parts(["Blueberry"], address: "/?slices=1", frame_rate: 10)
+  climb_from(tab, "Blueberry", "120")
   play(tab, in_time("a", 1, 500.0, 500.0, 2), 0, 1550)
   expect tab.is_visible("Clean turns: 2 of 4.")
   if each(true, false) {
@@ -222,9 +208,7 @@ test "a new delay starts the count again, but not one that's refused or the same
 
 test "with a delay, a turn is judged and the step is taken that much after the line" {
   set_time_limit(120s)
-  tab = open_tab("/")
-  tab.set_frame_rate(4)
-  tab.click("Tap Strawberry")
+  tab = open_with_parts(["Strawberry"])
   set_delay(tab, "180")
   tab.click("Climb")
   taps = in_time("s", 4, 2180.0, 2000.0, 4)
@@ -244,9 +228,7 @@ test "with a delay, a turn is judged and the step is taken that much after the l
 
 test "she stays on time through a step, though the old speed is still in her ears" {
   set_time_limit(120s)
-  tab = open_tab("/?slices=1")
-  tab.set_frame_rate(4)
-  tab.click("Tap Blueberry")
+  tab = open_with_parts(["Blueberry"], address: "/?slices=1")
   set_tempo(tab, "Blueberry", "20")
   set_delay(tab, "500")
   tab.click("Climb")
@@ -263,9 +245,7 @@ test "she stays on time through a step, though the old speed is still in her ear
 
 test "a delay of several turns holds the count back, and loses none of them" {
   set_time_limit(120s)
-  tab = open_tab("/?slices=1")
-  tab.set_frame_rate(20)
-  tab.click("Tap Blueberry")
+  tab = open_with_parts(["Blueberry"], address: "/?slices=1", frame_rate: 20)
   set_tempo(tab, "Blueberry", "400")
   set_delay(tab, "500")
   tab.click("Climb")
@@ -280,17 +260,10 @@ test "a delay of several turns holds the count back, and loses none of them" {
   expect progress(tab) == "408 bpm, Clean turns: 0 of 4."
 }
 
-fn climb_alone(label: Str) -> BrowserTab {
-  tab = open_tab("/")
-  tab.set_frame_rate(4)
-  tab.click("Tap {label}")
-  tab.click("Climb")
-  tab
-}
-
 test "typing a tempo that Climb has reached changes nothing, under either pancake" {
   set_time_limit(120s)
-  tab = climb_alone("Strawberry")
+  tab = open_with_parts(["Strawberry"])
+  tab.click("Climb")
   at_128 = 10_000.0 + 4.0 * 240_000.0 / 124.0
   taps = in_time("s", 4, 2000.0, 2000.0, 4)
     + in_time("s", 4, 10_000.0, 240_000.0 / 124.0, 4)
@@ -311,7 +284,8 @@ test "typing a tempo that Climb has reached changes nothing, under either pancak
 
 test "typing a tempo that's only shown rounded to that number is a change" {
   set_time_limit(120s)
-  tab = climb_alone("Blueberry")
+  tab = open_with_parts(["Blueberry"])
+  tab.click("Climb")
   taps = in_time("a", 3, 2000.0, 2000.0, 4) + in_time("a", 3, 10_000.0, 180_000.0 / 94.0, 2)
   play(tab, taps, 0, 14_100)
   set_tempo(tab, "Blueberry", "94")
@@ -327,9 +301,7 @@ test "nor is it a change to ask for the speed in force after a trip through the 
     ("30", [:press("right"), :press("left")], :click("Ease to a beat")),
   )
 
-  tab = open_tab("/?slices=1")
-  tab.set_frame_rate(20)
-  tab.click("Tap Blueberry")
+  tab = open_with_parts(["Blueberry"], address: "/?slices=1", frame_rate: 20)
   make(tab, [Move.type_tempo(bpm)] + trip + [Move.click("Climb")])
   turn_ms = 60_000 / (bpm.to_int() else panic("not a tempo"))
   play(tab, [(turn_ms, "a")], 0, 2 * turn_ms + 60)

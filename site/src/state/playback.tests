@@ -1,5 +1,5 @@
-import test_tabs { BrowserTab, css, open_tab, role }
-import ../helpers { FakeSpeaker, figures, last_orders, play, sounding }
+import test_tabs { css, open_tab, role }
+import ../helpers { FakeSpeaker, figures, last_orders, open_with_parts, play, sounding }
 import ../rules/hearing { Sound }
 import ../rules/synth { Progress }
 
@@ -40,14 +40,6 @@ test "a browser that can't make the sound says so" with Speaker = FakeSpeaker { 
   expect open_tab("/").has_text(role(:alert), "can’t make the sound")
 }
 
-// A cut passes every 500 ms in the picture, and Blueberry is clicking.
-fn take_over_strawberry() -> BrowserTab {
-  tab = open_tab("/")
-  tab.set_frame_rate(4)
-  tab.click("Tap Strawberry")
-  tab
-}
-
 // She's hearing this second of a sound that has kept one speed since it left the starting line.
 fn steady_sound(seconds: F64, speed: F64) -> Hearing {
   answers = [Progress { position: 0, seconds: 0.0, speed, cue: 0.0 }]
@@ -55,7 +47,7 @@ fn steady_sound(seconds: F64, speed: F64) -> Hearing {
 }
 
 test "a tap goes by the sound, wherever the picture is" {
-  tab = take_over_strawberry()
+  tab = open_with_parts(["Strawberry"])
   Speaker.hear.answer_next(steady_sound(0.65, 0.5))
   play(tab, [(500, "s")], 0, 600)
   expect figures(tab, "strawberry") == ["150 ms late", "Late 1", "Streak: 0. Best: 0."]
@@ -64,7 +56,7 @@ test "a tap goes by the sound, wherever the picture is" {
 test "a tap that can't be judged sounds and says so, and its cut isn't missed" {
   heard =
     each(Hearing.unclear, steady_sound(-1.0, 0.5), steady_sound(0.0, 0.0), steady_sound(1.0, 65.0))
-  tab = take_over_strawberry()
+  tab = open_with_parts(["Strawberry"])
   play(tab, [(500, "s")], 0, 600)
   Speaker.hear.answer_next(heard)
   play(tab, [(1000, "s")], 600, 1100)
@@ -80,7 +72,7 @@ test "a tap that can't be judged sounds and says so, and its cut isn't missed" {
 }
 
 test "with the sound muted, or no fork down, a tap goes by the picture" {
-  tab = take_over_strawberry()
+  tab = open_with_parts(["Strawberry"])
   tab.click(each("Mute", "Pin Blueberry"))
   play(tab, [(600, "s")], 0, 700)
   expect Speaker.hear.calls.is_empty() and tab.is_visible("100 ms late")

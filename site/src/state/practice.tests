@@ -1,17 +1,11 @@
 // Strawberry has four slices, so a cut passes every 500 ms from when the page opens.
 import test_tabs { BrowserTab, css, open_tab, wait }
-import ../helpers { FakeSpeaker, last_orders, rates, sounding }
+import ../helpers { FakeSpeaker, last_orders, open_with_parts, rates, sounding }
 import ../rules/cuts
 import ../rules/spindle { Reading }
 import ./speaker { Speaker }
 
 with test_tabs, Speaker = FakeSpeaker {}
-
-fn take_over_strawberry() -> BrowserTab {
-  tab = open_tab("/")
-  tab.click("Tap Strawberry")
-  tab
-}
 
 fn tap_after(tab: BrowserTab, gaps_ms: [Int], key: Str = "s") {
   for gap in gaps_ms {
@@ -30,7 +24,7 @@ fn tally(tab: BrowserTab) -> List<Text> {
 }
 
 test "the other parts play on, and the player's sounds only when she taps" {
-  tab = take_over_strawberry()
+  tab = open_with_parts(["Strawberry"])
   tab.key_down("s")
   tab.key_repeat("s")
   expect sounding() == [3] and last_orders().parts.map(part => part.taps) == [0, 1, 0, 0, 0]
@@ -40,7 +34,7 @@ test "the other parts play on, and the player's sounds only when she taps" {
 }
 
 test "the plate shows each tap's error, and the figures add them up" {
-  tab = take_over_strawberry()
+  tab = open_with_parts(["Strawberry"], frame_rate: 60)
   tap_after(tab, [510])
   expect headline(tab) == "On time"
   tap_after(tab, [390])
@@ -67,21 +61,21 @@ test "the plate shows each tap's error, and the figures add them up" {
 }
 
 test "a player who's always a little early is told that she rushes" {
-  tab = take_over_strawberry()
+  tab = open_with_parts(["Strawberry"], frame_rate: 60)
   tap_after(tab, [470, 500, 500])
   expect tab.has_text(css(".advice"), "30 ms off on average. You tend to rush.")
   expect tab.is_visible("Streak: 3. Best: 3.")
 }
 
 test "a tap is judged by what's heard, even when that lags the page" {
-  tab = take_over_strawberry()
+  tab = open_with_parts(["Strawberry"], frame_rate: 60)
   Speaker.play.answer_next(Reading { position: cuts.to_ticks(0.25), time: 700.0 })
   tap_after(tab, [700])
   expect headline(tab) == "On time"
 }
 
 test "Space and both plates tap once each" {
-  tab = take_over_strawberry()
+  tab = open_with_parts(["Strawberry"])
   tab.press("space")
   tab.click("Strawberry fork")
   tab.click(css(".still-plate"))
@@ -92,7 +86,7 @@ test "Space and both plates tap once each" {
 }
 
 test "cutting the player's pancake wipes its plate, and removing it ends her turn" {
-  tab = take_over_strawberry()
+  tab = open_with_parts(["Strawberry"], frame_rate: 60)
   tap_after(tab, [500])
   tab.click("More Blueberry slices")
   expect mark_count(tab) == 1
@@ -105,7 +99,7 @@ test "cutting the player's pancake wipes its plate, and removing it ends her tur
 }
 
 test "taking over another part keeps the first, and lets go of the new one's key" {
-  tab = take_over_strawberry()
+  tab = open_with_parts(["Strawberry"], frame_rate: 60)
   tap_after(tab, [500])
   tab.key_down("a")
   tab.click("Tap Blueberry")
@@ -115,7 +109,7 @@ test "taking over another part keeps the first, and lets go of the new one's key
 }
 
 test "taps count only while the part is a beat" {
-  tab = take_over_strawberry()
+  tab = open_with_parts(["Strawberry"])
   tab.click("Stop")
   tab.press("s")
   expect headline(tab) == "Crank it to carry on"
@@ -135,13 +129,13 @@ test "taking over slows a chord to a beat, and spinning up hands the part back" 
 }
 
 test "a tap's error is given to the millisecond" {
-  tab = take_over_strawberry()
+  tab = open_with_parts(["Strawberry"], frame_rate: 60)
   tap_after(tab, [617])
   expect headline(tab) == "117 ms late"
 }
 
 test "a mark moves in by a ring when it's a turn old" {
-  tab = take_over_strawberry()
+  tab = open_with_parts(["Strawberry"], frame_rate: 60)
   tap_after(tab, [500, 2100])
   expect tab.attribute(css(".report .on_time > .spot"), "transform") == "translate(93.0 -0.0)"
 }
@@ -217,8 +211,7 @@ test "an error is measured at the speed of its own tap, whatever the speed becom
 }
 
 test "every way of tapping is timed from its own press" {
-  tab = take_over_strawberry()
-  tab.set_frame_rate(4)
+  tab = open_with_parts(["Strawberry"])
   var headlines = List<Text>()
   for target in ["Strawberry fork", css(".still-plate")] {
     for way in ["pointer", "space", "enter"] {
@@ -232,8 +225,7 @@ test "every way of tapping is timed from its own press" {
 }
 
 test "a pause to read the plate isn't marked as missed" {
-  tab = take_over_strawberry()
-  tab.set_frame_rate(4)
+  tab = open_with_parts(["Strawberry"])
   tap_after(tab, [500, 500, 500, 500])
   wait(9900ms)
   expect mark_count(tab) == 4 and tally(tab) == ["On time 4"]
@@ -261,15 +253,13 @@ test "a rest is at least a whole turn's cuts, and at least two" {
 }
 
 test "the advice starts afresh after a rest" {
-  tab = take_over_strawberry()
-  tab.set_frame_rate(4)
+  tab = open_with_parts(["Strawberry"])
   tap_after(tab, [400, 2610])
   expect tab.texts(css(".advice")) == ["In the last 4 turns, you were 10 ms off on average."]
 }
 
 test "a stray tap doesn't rob the accurate one" {
-  tab = take_over_strawberry()
-  tab.set_frame_rate(4)
+  tab = open_with_parts(["Strawberry"])
   var headlines = List<Text>()
   for gap in [500, 300, 200, 500] {
     tap_after(tab, [gap])
@@ -287,7 +277,7 @@ test "a stray tap doesn't rob the accurate one" {
 }
 
 test "of two taps that are as far from their cut, the first is credited" {
-  tab = take_over_strawberry()
+  tab = open_with_parts(["Strawberry"], frame_rate: 60)
   tap_after(tab, [900])
   expect headline(tab) == "100 ms early"
   tap_after(tab, [200])
@@ -295,7 +285,7 @@ test "of two taps that are as far from their cut, the first is credited" {
 }
 
 test "a report says whose it is, and which key taps it" {
-  tab = take_over_strawberry()
+  tab = open_with_parts(["Strawberry"])
   expect tab.texts(css(".owner")) == ["Strawberry S"]
   expect tab.name_of(css(".report")) == "Strawberry S"
 }

@@ -3,18 +3,12 @@
 import random
 import test_tabs { BrowserTab, css, wait }
 import ../helpers {
-  FakeSpeaker, figures, last_orders, open_on_phone, play, rates, set_delay, set_tempo,
+  FakeSpeaker, climb_from, figures, last_orders, open_on_phone, open_with_parts, play, rates,
+  set_delay,
 }
 import ./speaker { Speaker }
 
 with test_tabs, Speaker = FakeSpeaker {}
-
-fn take_over(labels: [Str]) -> BrowserTab {
-  tab = open_on_phone("/", 390, 800)
-  for label in labels { tab.tap("Tap {label}") }
-
-  tab
-}
 
 fn land(tab: BrowserTab, plate: Str) { tab.finger_down(css(plate), 90.0, 120.0) }
 
@@ -39,7 +33,7 @@ fn tap_strawberry(tab: BrowserTab, gaps_ms: [Int]) {
 test "scrolling from either plate after a rest leaves her marks, until her next real tap" {
   set_time_limit(120s)
   plate = each("#dish-strawberry", "#still-strawberry")
-  tab = take_over(["Strawberry"])
+  tab = open_with_parts(["Strawberry"], on_phone: true)
   tap_strawberry(tab, List.filled(8, 500))
   wait(3300ms)
   land(tab, plate)
@@ -53,7 +47,7 @@ test "scrolling from either plate after a rest leaves her marks, until her next 
 
 test "a tap that slides a little sounds and counts as it lands, and a scroll is no extra tap" {
   set_time_limit(120s)
-  tab = take_over(["Strawberry"])
+  tab = open_with_parts(["Strawberry"], on_phone: true)
   tap_strawberry(tab, [500, 500])
   wait(500ms)
   land(tab, "#dish-strawberry")
@@ -70,7 +64,7 @@ test "a tap that slides a little sounds and counts as it lands, and a scroll is 
 
 test "a new delay doesn't bring a scroll back as a tap" {
   set_time_limit(120s)
-  tab = take_over(["Blueberry", "Strawberry"])
+  tab = open_with_parts(["Blueberry", "Strawberry"], on_phone: true)
   left = [2000, 2667, 3333, 4000].map(time => (time, Text("a")))
   right = [2500, 3000, 3500, 4000].map(time => (time, Text("s")))
   play(tab, left + right, 0, 7200)
@@ -91,16 +85,6 @@ fn standing(tab: BrowserTab) -> (List<Text>, Int) {
   (tab.texts(css(".figures :is(h2, p, li), #clean-turns, .rate")), tab.count(css(".mark")))
 }
 
-// Her parts have one cut each, which passes every 500 ms.
-fn climb_with_both_hands() -> BrowserTab {
-  tab = open_on_phone("/?slices=1-1", 390, 800)
-  for label in ["Tap Blueberry", "Tap Strawberry"] { tab.click(label) }
-
-  set_tempo(tab, "Blueberry", "120")
-  tab.click("Climb")
-  tab
-}
-
 test "wherever and whenever she scrolls, she ends up with what a twin who never scrolls has" {
   set_time_limit(240s)
   var rng = random.new(each(1, 2))
@@ -109,7 +93,11 @@ test "wherever and whenever she scrolls, she ends up with what a twin who never 
   ].flat_map(it => [css(it), css(it), css(it)])
   starts += ["Speed", "Stop", "Climb", "More Blueberry slices", "Tap Blueberry", "Headphone delay"]
   rng.shuffle(edit starts)
-  (tab, twin) = (climb_with_both_hands(), climb_with_both_hands())
+
+  // Her parts have one cut each, which passes every 500 ms.
+  tab = open_with_parts(["Blueberry", "Strawberry"], address: "/?slices=1-1", on_phone: true)
+  twin = open_with_parts(["Blueberry", "Strawberry"], address: "/?slices=1-1", on_phone: true)
+  for player in [tab, twin] { climb_from(player, "Blueberry", "120") }
 
   // She plays three cuts and skips one or two, so that Climb counts but never takes a step.
   var times = List<Int>()
@@ -146,7 +134,7 @@ test "wherever and whenever she scrolls, she ends up with what a twin who never 
 test "a scroll that starts on a mark is taken back, though the mark goes as the finger lands" {
   set_time_limit(120s)
   plate = each("#dish-strawberry", "#still-strawberry")
-  tab = take_over(["Strawberry"])
+  tab = open_with_parts(["Strawberry"], on_phone: true)
   tap_strawberry(tab, [600])
   wait(3400ms)
   tab.finger_down(css("{plate} .late .symbol"), 2.0, 2.0)
@@ -157,7 +145,7 @@ test "a scroll that starts on a mark is taken back, though the mark goes as the 
 }
 
 test "a scroll gives back the credit that it took, and the next tap still sounds" {
-  tab = take_over(["Strawberry"])
+  tab = open_with_parts(["Strawberry"], on_phone: true)
   tap_strawberry(tab, [400])
   wait(100ms)
   scroll_from(tab, "#dish-strawberry")
@@ -168,7 +156,7 @@ test "a scroll gives back the credit that it took, and the next tap still sounds
 }
 
 test "a scroll takes back no other tap, even if the plate was wiped under the finger" {
-  tab = take_over(["Strawberry"])
+  tab = open_with_parts(["Strawberry"], on_phone: true)
   land(tab, "#still-strawberry")
   tab.press_in("Wipe the plate", "enter")
   tab.press("s")
@@ -178,7 +166,8 @@ test "a scroll takes back no other tap, even if the plate was wiped under the fi
 
 test "a step that Climb has taken stays, and one that a scroll was holding up is taken" {
   set_time_limit(120s)
-  tab = climb_with_both_hands()
+  tab = open_with_parts(["Blueberry", "Strawberry"], address: "/?slices=1-1", on_phone: true)
+  climb_from(tab, "Blueberry", "120")
   taps = [500, 1000, 1500, 2000].flat_map(time => [(time, Text("a")), (time, Text("s"))])
 
   // The finger is either Strawberry's only tap of the fourth turn, or an extra one.
@@ -209,7 +198,7 @@ test "a finger sets the slider by lifting or by sliding along it, but not by scr
 
 test "a scroll is taken back just the same where a tap couldn't be judged" {
   set_time_limit(120s)
-  tab = take_over(["Strawberry"])
+  tab = open_with_parts(["Strawberry"], on_phone: true)
   Speaker.hear.answer_next(:unclear)
   tap_strawberry(tab, [500, 600])
   wait(400ms)

@@ -1,7 +1,7 @@
 // A part in each hand. Blueberry's cuts pass every 667 ms, and Strawberry's every 500.
 import test_tabs { BrowserTab, css, open_tab, wait }
 import ../helpers {
-  FakeSpeaker, figures, last_orders, owners, play, rates, sounding, take_both_parts,
+  FakeSpeaker, figures, last_orders, open_with_parts, owners, play, rates, sounding,
 }
 import ./speaker { Speaker }
 
@@ -13,7 +13,7 @@ const strawberry_in_time: List<Text> = ["On time", "On time 4", "Streak: 4. Best
 const clean_plate: List<Text> = ["Your turn", "Streak: 0. Best: 0."]
 
 fn play_one_turn() -> BrowserTab {
-  tab = take_both_parts()
+  tab = open_with_parts(["Blueberry", "Strawberry"])
   left = [2000, 2750, 3500].map(time => (time, Text("a")))
   right = [2000, 2500, 3000, 3500].map(time => (time, Text("s")))
   play(tab, left + right, 0, 3600)
@@ -66,7 +66,7 @@ test "wiping one part, and then handing it back, leaves the other as it was" {
 }
 
 test "a rest in one hand isn't a rest in the other" {
-  tab = take_both_parts()
+  tab = open_with_parts(["Blueberry", "Strawberry"])
   right = [2000, 2500, 3000, 3500, 4000, 4500, 5000].map(time => (time, Text("s")))
   play(tab, right + [(2000, Text("a")), (4667, Text("a"))], 0, 5100)
   expect figures(tab, "blueberry") == ["On time", "On time 1", "Streak: 1. Best: 1."]
@@ -75,7 +75,7 @@ test "a rest in one hand isn't a rest in the other" {
 
 test "two keys or two fingers at the same instant both count, and both sound" {
   way = each("keys", "turning plates", "still plates")
-  tab = take_both_parts()
+  tab = open_with_parts(["Blueberry", "Strawberry"])
   wait(2s)
   for finger, (name, key) in [("blueberry", "a"), ("strawberry", "s")] {
     match way {

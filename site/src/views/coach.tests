@@ -1,5 +1,5 @@
 import test_tabs { css, open_blank_tab, open_tab, wait }
-import ../helpers { FakeSpeaker, rates }
+import ../helpers { FakeSpeaker, open_with_parts, rates }
 import ../state/speaker { Speaker }
 
 with test_tabs, Speaker = FakeSpeaker {}
@@ -66,9 +66,7 @@ test "only four, five and six slices are said to click four, five and six times 
 const too_fast = "That’s too fast to tap. Ease to a beat, or hand the part back."
 
 test "a player whose part is too fast is told to ease off, and then to tap again" {
-  tab = open_tab("/")
-  tab.set_frame_rate(4)
-  tab.click("Tap Strawberry")
+  tab = open_with_parts(["Strawberry"])
   tab.type("Speed", "1")
   expect rates(tab)[1] == "10 a second"
   expect tab.texts(css(".coach, .report h2")) == [too_fast, "Too fast to tap"]

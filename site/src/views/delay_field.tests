@@ -1,7 +1,7 @@
 // Three against four opens at 90 and 120 bpm, where a turn takes 2,000 ms.
-import test_tabs { BrowserTab, css, open_tab, role, wait }
+import test_tabs { BrowserTab, css, role, wait }
 import ../helpers {
-  FakeSpeaker, figures, forks_down, last_orders, play, set_delay, set_tempo, take_both_parts,
+  FakeSpeaker, figures, forks_down, last_orders, open_with_parts, play, set_delay, set_tempo,
 }
 import ../state/speaker { Speaker }
 
@@ -9,27 +9,20 @@ with test_tabs, Speaker = FakeSpeaker {}
 
 const four_taps: List<(Int, Text)> = [(2180, "s"), (2680, "s"), (3180, "s"), (3680, "s")]
 
-fn take_over_strawberry() -> BrowserTab {
-  tab = open_tab("/")
-  tab.set_frame_rate(4)
-  tab.click("Tap Strawberry")
-  tab
-}
-
 // Where a mark is drawn, on her turning plate and her still one.
 fn spots(tab: BrowserTab, verdict: Str) -> List<Text?> {
   [".turning", ".report"].map(it => tab.attribute(css("{it} .{verdict} > .spot"), "transform"))
 }
 
 test "a tap counts as made earlier by the delay" {
-  tab = take_over_strawberry()
+  tab = open_with_parts(["Strawberry"])
   set_delay(tab, "180")
   play(tab, four_taps, 0, 3700)
   expect figures(tab, "strawberry") == ["On time", "On time 4", "Streak: 4. Best: 4."]
 }
 
 test "a new delay corrects the marks that she has, and replaces the old delay" {
-  tab = take_over_strawberry()
+  tab = open_with_parts(["Strawberry"])
   play(tab, four_taps, 0, 3700)
   expect figures(tab, "strawberry") == ["180 ms late", "Late 4", "Streak: 0. Best: 0."]
   set_delay(tab, "180")
@@ -44,7 +37,7 @@ test "a new delay corrects the marks that she has, and replaces the old delay" {
 }
 
 test "it corrects both parts" {
-  tab = take_both_parts()
+  tab = open_with_parts(["Blueberry", "Strawberry"])
   play(tab, [(2120, "a"), (2787, "a"), (2120, "s"), (2680, "s")], 0, 2800)
   set_delay(tab, "120")
   expect figures(tab, "blueberry") == ["On time", "On time 2", "Streak: 2. Best: 2."]
@@ -52,7 +45,7 @@ test "it corrects both parts" {
 }
 
 test "a mark moves on both plates, even to another cut, and moves back with the delay" {
-  tab = take_over_strawberry()
+  tab = open_with_parts(["Strawberry"])
   play(tab, [(900, "s")], 0, 1000)
   for _ in 0..2 {
     expect spots(tab, "early") == ["translate(32.4 99.9)", "translate(32.4 99.9)"]
@@ -64,7 +57,7 @@ test "a mark moves on both plates, even to another cut, and moves back with the 
 
 test "a tap that answers a click from before a change of speed is judged at the old speed" {
   is_set_first = each(true, false)
-  tab = take_over_strawberry()
+  tab = open_with_parts(["Strawberry"])
   if is_set_first { set_delay(tab, "500") }
   wait(2250ms)
   set_tempo(tab, "Strawberry", "30")
@@ -79,7 +72,7 @@ test "a tap that answers a click from before a change of speed is judged at the 
 }
 
 test "anything but a whole number from 0 to 500 is refused, and stays until she leaves the field" {
-  tab = take_over_strawberry()
+  tab = open_with_parts(["Strawberry"])
   set_delay(tab, " 0180 ")
   expect tab.value("Headphone delay") == "180"
   play(tab, four_taps, 0, 2500)
@@ -98,7 +91,7 @@ test "anything but a whole number from 0 to 500 is refused, and stays until she 
 }
 
 test "a delay takes Enter, which gives the keys back to the forks" {
-  tab = take_over_strawberry()
+  tab = open_with_parts(["Strawberry"])
   tab.type("Headphone delay", "100")
   tab.focus("Stop")
   expect tab.value("Headphone delay") == "0"
@@ -108,7 +101,7 @@ test "a delay takes Enter, which gives the keys back to the forks" {
 }
 
 test "the field is there while she has a part, and the delay lasts until she leaves the page" {
-  tab = take_over_strawberry()
+  tab = open_with_parts(["Strawberry"])
   expect tab.value("Headphone delay") == "0"
   set_delay(tab, "180")
   tab.click("Hand it back")
@@ -123,7 +116,7 @@ test "the field is there while she has a part, and the delay lasts until she lea
 }
 
 test "what's typed in the field replaces its number, and works no fork or shortcut" {
-  tab = take_over_strawberry()
+  tab = open_with_parts(["Strawberry"])
   before = last_orders()
   tab.click(role(:field, "Headphone delay"))
   for key in "f a s shift+a c b x m ? left right space escape".split(' ') {
@@ -136,7 +129,7 @@ test "what's typed in the field replaces its number, and works no fork or shortc
 }
 
 test "setting the delay changes nothing that the speaker is told, and doesn't move the pancakes" {
-  tab = take_both_parts()
+  tab = open_with_parts(["Blueberry", "Strawberry"])
   play(tab, [(100, "a"), (400, "s"), (600, "s")], 0, 1250)
   before = last_orders()
   told = Speaker.play.calls.size

@@ -1,6 +1,6 @@
 import test_tabs { css, open_tab, role, wait }
 import ../helpers {
-  FakeSpeaker, figures, forks_down, last_orders, rates, set_tempo, sounding, take_both_parts,
+  FakeSpeaker, figures, forks_down, last_orders, open_with_parts, rates, set_tempo, sounding,
 }
 import ../state/speaker { Speaker }
 
@@ -46,7 +46,7 @@ test "a tempo takes Enter, and one that's refused doesn't end a sweep" {
 }
 
 test "a tempo keeps her marks, and gives the keys back to the forks" {
-  tab = take_both_parts()
+  tab = open_with_parts(["Blueberry", "Strawberry"])
   wait(500ms)
   tab.press("s")
   set_tempo(tab, "Strawberry", "60")
@@ -82,7 +82,7 @@ test "a key that's let go in the field still lifts its fork" {
 }
 
 test "a tempo that's too fast for one part leaves the other to be judged" {
-  tab = take_both_parts()
+  tab = open_with_parts(["Blueberry", "Strawberry"])
   tab.click("Pin Strawberry")
   set_tempo(tab, "Blueberry", "390")
   expect rates(tab) == ["390 bpm", "8.7 a second"] and sounding() == []
