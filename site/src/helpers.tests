@@ -75,18 +75,30 @@ pub fn open_with_parts(
   tab
 }
 
-// Presses each key at its time, in ms. It's now `from`, and this waits until `to`.
-pub fn play(tab: BrowserTab, taps: [(Int, Text)], from: Int, to: Int) {
-  var now = from
-  for (time, key) in taps.sorted() {
-    if not from <= time < to { continue }
-    wait(Duration.from_ms(time - now))
-    now = time
-    tab.press(key)
+// The same key or plate at each of these times.
+pub fn taps_on(target: Str, times_ms: [Int]) -> List<(Int, Text)> {
+  times_ms.map(time => (time, Text(target)))
+}
+
+// Makes each tap at its time, in ms from when the page opened. With `until`, it makes just those
+// from now to then and waits out the rest, so that one list can be played in stages.
+pub fn play_by(taps: [(Int, Text)], make_tap: fn(Str), until: Int? = none) {
+  for (time, target) in taps.sorted() {
+    if until is some(end) and not now_ms() <= time < end { continue }
+    expect time >= now_ms()
+    wait(Duration.from_ms(time - now_ms()))
+    make_tap(target)
   }
 
-  wait(Duration.from_ms(to - now))
+  if until is some(end) { wait(Duration.from_ms(end - now_ms())) }
 }
+
+pub fn play(tab: BrowserTab, keys: [(Int, Text)], until: Int? = none) {
+  play_by(keys, key => tab.press(key), until: until)
+}
+
+// The test's clock starts at 0, and moves only while it waits.
+pub fn now_ms() -> Int { Clock.monotonic_micros() / 1000 }
 
 // One part's headline, the counts in its tally that aren't 0, and its streak.
 pub fn figures(tab: BrowserTab, name: Str) -> List<Text> {

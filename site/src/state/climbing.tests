@@ -40,7 +40,7 @@ test "four clean turns raise her busiest part by 4 bpm, and the others follow" {
   set_time_limit(120s)
   tab = open_with_parts(["Blueberry", "Strawberry"])
   tab.click("Climb")
-  play(tab, both_in_time(2000.0, 2000.0, 4), 0, 9900)
+  play(tab, both_in_time(2000.0, 2000.0, 4), until: 9900)
   expect progress(tab) == "90 bpm, 120 bpm, Clean turns: 3 of 4."
   wait(200ms)
   expect progress(tab) == "93 bpm, 124 bpm, Clean turns: 0 of 4."
@@ -56,9 +56,9 @@ test "the turn that begins at a step up counts toward the next" {
   // A sweep that has ended mustn't pull the speed back.
   tab.click("Ease to a beat")
   taps = both_in_time(2000.0, 2000.0, 4) + both_in_time(10_000.0, 240_000.0 / 124.0, 4)
-  play(tab, taps, 0, 12_100)
+  play(tab, taps, until: 12_100)
   expect progress(tab) == "93 bpm, 124 bpm, Clean turns: 1 of 4."
-  play(tab, taps, 12_100, 17_800)
+  play(tab, taps, until: 17_800)
   expect progress(tab) == "96 bpm, 128 bpm, Clean turns: 0 of 4."
   expect figures(tab, "strawberry") == ["On time", "On time 16", "Streak: 32. Best: 32."]
 }
@@ -68,11 +68,11 @@ test "an extra tap spoils its turn, which is judged at the line that ends it" {
   tab = open_with_parts(["Blueberry", "Strawberry"])
   tab.click("Climb")
   taps = both_in_time(2000.0, 2000.0, 4) + [(4800, Text("a"))]
-  play(tab, taps, 0, 5900)
+  play(tab, taps, until: 5900)
   expect tab.is_visible("Clean turns: 1 of 4.")
-  play(tab, taps, 5900, 6100)
+  play(tab, taps, until: 6100)
   expect tab.is_visible("Clean turns: 0 of 4.")
-  play(tab, taps, 6100, 10_100)
+  play(tab, taps, until: 10_100)
   expect progress(tab) == "90 bpm, 120 bpm, Clean turns: 2 of 4."
 }
 
@@ -81,7 +81,7 @@ test "one hand's clean turns don't count without the other's, and none do while 
   tab = open_with_parts(["Blueberry", "Strawberry"])
   keys = each("a", "s", "as")
   if keys != "as" { tab.click("Climb") }
-  play(tab, both_in_time(2000.0, 2000.0, 4).filter(it => keys.contains(it.1)), 0, 10_100)
+  play(tab, both_in_time(2000.0, 2000.0, 4).filter(it => keys.contains(it.1)), until: 10_100)
   if keys == "as" { tab.click("Climb") }
   expect progress(tab) == "90 bpm, 120 bpm, Clean turns: 0 of 4."
 }
@@ -95,8 +95,8 @@ test "Climb stops at 480 bpm, where her taps are still judged" {
   turn_ms = 240_000.0 / 478.0
   taps = in_time("s", 4, turn_ms, turn_ms, 4) + in_time("s", 4, 5.0 * turn_ms, 500.0, 4)
   var seen = List<Text>()
-  for (from, to) in [(0, 2450), (2450, 2600), (2600, 4450), (4450, 4600)] {
-    play(tab, taps, from, to)
+  for time in [2450, 2600, 4450, 4600] {
+    play(tab, taps, until: time)
     seen.push(progress(tab))
   }
 
@@ -113,7 +113,7 @@ test "Climb stops at 480 bpm, where her taps are still judged" {
 test "the step is her own busiest part's, and not that of a pancake that isn't hers" {
   tab = open_with_parts(["Blueberry"], address: "/?slices=1-4")
   climb_from(tab, "Blueberry", "120")
-  play(tab, in_time("a", 1, 500.0, 500.0, 4), 0, 2800)
+  play(tab, in_time("a", 1, 500.0, 500.0, 4), until: 2800)
   expect progress(tab) == "124 bpm, 8.3 a second, Clean turns: 0 of 4."
 }
 
@@ -128,12 +128,12 @@ fn counts_after(moves: [Move], first_moves: [Move] = []) -> Text {
   make(tab, first_moves)
   tab.click("Climb")
   taps = in_time("a", 1, 500.0, 500.0, 4) + in_time("s", 1, 500.0, 500.0, 4)
-  play(tab, taps, 0, 1600)
+  play(tab, taps, until: 1600)
   expect tab.is_visible("Clean turns: 2 of 4.")
   make(tab, moves)
   var counts = tab.texts(css("#clean-turns"))
-  for from in [1600, 2100] {
-    play(tab, taps, from, from + 500)
+  for time in [2100, 2600] {
+    play(tab, taps, until: time)
     counts += tab.texts(css("#clean-turns"))
   }
 
@@ -187,7 +187,7 @@ test "the count outlasts a pin, the other pancakes, and a tempo that's refused o
 test "a sweep or a hand on the crank starts the count again" {
   tab = open_with_parts(["Blueberry"], address: "/?slices=1", frame_rate: 10)
   climb_from(tab, "Blueberry", "120")
-  play(tab, in_time("a", 1, 500.0, 500.0, 2), 0, 1550)
+  play(tab, in_time("a", 1, 500.0, 500.0, 2), until: 1550)
   expect tab.is_visible("Clean turns: 2 of 4.")
   if each(true, false) {
     tab.click("Ease to a beat")
@@ -212,11 +212,10 @@ test "with a delay, a turn is judged and the step is taken that much after the l
   set_delay(tab, "180")
   tab.click("Climb")
   taps = in_time("s", 4, 2180.0, 2000.0, 4)
-  var seen = List<Text>(), from = 0
-  for to in [4170, 4190, 10_100, 10_170, 10_190, 10_300] {
-    play(tab, taps, from, to)
+  var seen = List<Text>()
+  for time in [4170, 4190, 10_100, 10_170, 10_190, 10_300] {
+    play(tab, taps, until: time)
     seen.push(progress(tab))
-    from = to
   }
 
   expect seen == [
@@ -236,9 +235,9 @@ test "she stays on time through a step, though the old speed is still in her ear
   // The step comes at 15,500 ms, just before she answers the click from 15,000. A sixth of the turn
   // has gone by then, and the rest takes 2,083 ms at 24 bpm.
   taps = in_time("a", 1, 3500.0, 3000.0, 4) + [(15_510, Text("a")), (18_083, Text("a"))]
-  play(tab, taps, 0, 15_600)
+  play(tab, taps, until: 15_600)
   expect progress(tab) == "24 bpm, Clean turns: 0 of 4."
-  play(tab, taps, 15_600, 18_100)
+  play(tab, taps, until: 18_100)
   expect progress(tab) == "24 bpm, Clean turns: 1 of 4."
   expect figures(tab, "blueberry") == ["On time", "On time 4", "Streak: 6. Best: 6."]
 }
@@ -252,11 +251,11 @@ test "a delay of several turns holds the count back, and loses none of them" {
 
   // A turn takes 150 ms, and the old speed lasts until 1,250.
   taps = in_time("a", 1, 650.0, 150.0, 8)
-  play(tab, taps, 0, 1240)
+  play(tab, taps, until: 1240)
   expect progress(tab) == "400 bpm, Clean turns: 3 of 4."
-  play(tab, taps, 1240, 1720)
+  play(tab, taps, until: 1720)
   expect progress(tab) == "404 bpm, Clean turns: 3 of 4."
-  play(tab, taps, 1720, 1860)
+  play(tab, taps, until: 1860)
   expect progress(tab) == "408 bpm, Clean turns: 0 of 4."
 }
 
@@ -268,13 +267,13 @@ test "typing a tempo that Climb has reached changes nothing, under either pancak
   taps = in_time("s", 4, 2000.0, 2000.0, 4)
     + in_time("s", 4, 10_000.0, 240_000.0 / 124.0, 4)
     + in_time("s", 4, at_128, 1875.0, 4)
-  play(tab, taps, 0, 23_600)
+  play(tab, taps, until: 23_600)
   expect progress(tab) == "96 bpm, 128 bpm, Clean turns: 3 of 4."
   if each(true, false) {
     for (label, bpm) in [("Strawberry", "128"), ("Blueberry", "96")] { set_tempo(tab, label, bpm) }
 
     expect progress(tab) == "96 bpm, 128 bpm, Clean turns: 3 of 4."
-    play(tab, taps, 23_600, 25_600)
+    play(tab, taps, until: 25_600)
     expect progress(tab) == "99 bpm, 132 bpm, Clean turns: 0 of 4."
   } else {
     set_tempo(tab, "Strawberry", "129")
@@ -287,7 +286,7 @@ test "typing a tempo that's only shown rounded to that number is a change" {
   tab = open_with_parts(["Blueberry"])
   tab.click("Climb")
   taps = in_time("a", 3, 2000.0, 2000.0, 4) + in_time("a", 3, 10_000.0, 180_000.0 / 94.0, 2)
-  play(tab, taps, 0, 14_100)
+  play(tab, taps, until: 14_100)
   set_tempo(tab, "Blueberry", "94")
   expect progress(tab) == "94 bpm, 125 bpm, Clean turns: 2 of 4."
   set_tempo(tab, "Strawberry", "125")
@@ -304,7 +303,7 @@ test "nor is it a change to ask for the speed in force after a trip through the 
   tab = open_with_parts(["Blueberry"], address: "/?slices=1", frame_rate: 20)
   make(tab, [Move.type_tempo(bpm)] + trip + [Move.click("Climb")])
   turn_ms = 60_000 / (bpm.to_int() else panic("not a tempo"))
-  play(tab, [(turn_ms, "a")], 0, 2 * turn_ms + 60)
+  play(tab, [(turn_ms, "a")], until: 2 * turn_ms + 60)
   make(tab, [again])
   wait(55ms)
   expect progress(tab) == "{bpm} bpm, Clean turns: 1 of 4."

@@ -49,7 +49,7 @@ fn steady_sound(seconds: F64, speed: F64) -> Hearing {
 test "a tap goes by the sound, wherever the picture is" {
   tab = open_with_parts(["Strawberry"])
   Speaker.hear.answer_next(steady_sound(0.65, 0.5))
-  play(tab, [(500, "s")], 0, 600)
+  play(tab, [(500, "s")], until: 600)
   expect figures(tab, "strawberry") == ["150 ms late", "Late 1", "Streak: 0. Best: 0."]
 }
 
@@ -57,23 +57,23 @@ test "a tap that can't be judged sounds and says so, and its cut isn't missed" {
   heard =
     each(Hearing.unclear, steady_sound(-1.0, 0.5), steady_sound(0.0, 0.0), steady_sound(1.0, 65.0))
   tab = open_with_parts(["Strawberry"])
-  play(tab, [(500, "s")], 0, 600)
+  play(tab, [(500, "s")], until: 600)
   Speaker.hear.answer_next(heard)
-  play(tab, [(1000, "s")], 600, 1100)
+  play(tab, [(1000, "s")], until: 1100)
   expect figures(tab, "strawberry") == ["Can’t judge that tap", "On time 1", "Streak: 1. Best: 1."]
   expect tab.has_text(css(".advice"), "can’t tell what you were hearing")
   expect last_orders().parts[1].taps == 2
-  play(tab, [(1500, "s")], 1100, 1600)
+  play(tab, [(1500, "s")], until: 1600)
   expect figures(tab, "strawberry") == ["On time", "On time 2", "Streak: 1. Best: 1."]
 
   // A cut that she really skips still is.
-  play(tab, [(2500, "s")], 1600, 2600)
+  play(tab, [(2500, "s")], until: 2600)
   expect figures(tab, "strawberry") == ["On time", "On time 3", "Missed 1", "Streak: 1. Best: 1."]
 }
 
 test "with the sound muted, or no fork down, a tap goes by the picture" {
   tab = open_with_parts(["Strawberry"])
   tab.click(each("Mute", "Pin Blueberry"))
-  play(tab, [(600, "s")], 0, 700)
+  play(tab, [(600, "s")], until: 700)
   expect Speaker.hear.calls.is_empty() and tab.is_visible("100 ms late")
 }

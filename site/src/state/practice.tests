@@ -1,18 +1,11 @@
 // Strawberry has four slices, so a cut passes every 500 ms from when the page opens.
 import test_tabs { BrowserTab, css, open_tab, wait }
-import ../helpers { FakeSpeaker, last_orders, open_with_parts, rates, sounding }
+import ../helpers { FakeSpeaker, last_orders, open_with_parts, play, rates, sounding, taps_on }
 import ../rules/cuts
 import ../rules/spindle { Reading }
 import ./speaker { Speaker }
 
 with test_tabs, Speaker = FakeSpeaker {}
-
-fn tap_after(tab: BrowserTab, gaps_ms: [Int], key: Str = "s") {
-  for gap in gaps_ms {
-    wait(Duration.from_ms(gap))
-    tab.press(key)
-  }
-}
 
 fn headline(tab: BrowserTab) -> Text { tab.texts(css(".report h2")).join("") }
 
@@ -35,13 +28,13 @@ test "the other parts play on, and the player's sounds only when she taps" {
 
 test "the plate shows each tap's error, and the figures add them up" {
   tab = open_with_parts(["Strawberry"], frame_rate: 60)
-  tap_after(tab, [510])
+  play(tab, taps_on("s", [510]))
   expect headline(tab) == "On time"
-  tap_after(tab, [390])
+  play(tab, taps_on("s", [900]))
   expect headline(tab) == "100 ms early"
-  tap_after(tab, [250])
+  play(tab, taps_on("s", [1150]))
   expect headline(tab) == "That cut was already tapped"
-  tap_after(tab, [1040])
+  play(tab, taps_on("s", [2190]))
   expect headline(tab) == "190 ms late"
   expect tab.texts(css(".tally li")) == ["On time 1", "Early 1", "Late 1", "Extra 1", "Missed 1"]
   expect tab.texts(css(".advice, .figures .streak")) == [
@@ -62,7 +55,7 @@ test "the plate shows each tap's error, and the figures add them up" {
 
 test "a player who's always a little early is told that she rushes" {
   tab = open_with_parts(["Strawberry"], frame_rate: 60)
-  tap_after(tab, [470, 500, 500])
+  play(tab, taps_on("s", [470, 970, 1470]))
   expect tab.has_text(css(".advice"), "30 ms off on average. You tend to rush.")
   expect tab.is_visible("Streak: 3. Best: 3.")
 }
@@ -70,7 +63,7 @@ test "a player who's always a little early is told that she rushes" {
 test "a tap is judged by what's heard, even when that lags the page" {
   tab = open_with_parts(["Strawberry"], frame_rate: 60)
   Speaker.play.answer_next(Reading { position: cuts.to_ticks(0.25), time: 700.0 })
-  tap_after(tab, [700])
+  play(tab, taps_on("s", [700]))
   expect headline(tab) == "On time"
 }
 
@@ -87,12 +80,12 @@ test "Space and both plates tap once each" {
 
 test "cutting the player's pancake wipes its plate, and removing it ends her turn" {
   tab = open_with_parts(["Strawberry"], frame_rate: 60)
-  tap_after(tab, [500])
+  play(tab, taps_on("s", [500]))
   tab.click("More Blueberry slices")
   expect mark_count(tab) == 1
   tab.click("More Strawberry slices")
   expect mark_count(tab) == 0
-  tap_after(tab, [300])
+  play(tab, taps_on("s", [800]))
   expect headline(tab) == "On time"
   tab.click("Remove Strawberry")
   expect tab.count(css(".report")) == 0
@@ -100,7 +93,7 @@ test "cutting the player's pancake wipes its plate, and removing it ends her tur
 
 test "taking over another part keeps the first, and lets go of the new one's key" {
   tab = open_with_parts(["Strawberry"], frame_rate: 60)
-  tap_after(tab, [500])
+  play(tab, taps_on("s", [500]))
   tab.key_down("a")
   tab.click("Tap Blueberry")
   expect sounding() == [3] and mark_count(tab) == 1
@@ -130,13 +123,13 @@ test "taking over slows a chord to a beat, and spinning up hands the part back" 
 
 test "a tap's error is given to the millisecond" {
   tab = open_with_parts(["Strawberry"], frame_rate: 60)
-  tap_after(tab, [617])
+  play(tab, taps_on("s", [617]))
   expect headline(tab) == "117 ms late"
 }
 
 test "a mark moves in by a ring when it's a turn old" {
   tab = open_with_parts(["Strawberry"], frame_rate: 60)
-  tap_after(tab, [500, 2100])
+  play(tab, taps_on("s", [500, 2600]))
   expect tab.attribute(css(".report .on_time > .spot"), "transform") == "translate(93.0 -0.0)"
 }
 
@@ -170,7 +163,7 @@ test "tapping works at exactly eight clicks a second, however that's reached" {
   for _ in 0..12 { tab.click("More Strawberry slices") }
   if way == :as_it_opens { tab.click("Tap Strawberry") }
   expect rates(tab) == ["90 bpm", "480 bpm"]
-  tap_after(tab, [125, 125, 125])
+  play(tab, taps_on("s", [625, 750, 875]))
   expect mark_count(tab) == 3 and tab.is_visible("Extra 0") and tab.is_visible("Missed 0")
 }
 
@@ -199,14 +192,14 @@ test "an error is measured at the speed of its own tap, whatever the speed becom
   tab.set_frame_rate(4)
   tab.click("Stop")
   tab.click("Tap Strawberry")
-  tap_after(tab, [1150])
+  play(tab, taps_on("s", [1150]))
   expect headline(tab) == "100 ms early"
 
   // On that cut, it speeds up to 0.875 turns a second, and the next cut is 286 ms away.
   wait(100ms)
   tab.type("Speed", "0.6")
   expect headline(tab) == "100 ms early"
-  tap_after(tab, [360])
+  play(tab, taps_on("s", [1610]))
   expect headline(tab) == "74 ms late" and tab.has_text(css(".advice"), "were 87 ms off")
 }
 
@@ -226,10 +219,10 @@ test "every way of tapping is timed from its own press" {
 
 test "a pause to read the plate isn't marked as missed" {
   tab = open_with_parts(["Strawberry"])
-  tap_after(tab, [500, 500, 500, 500])
+  play(tab, taps_on("s", [500, 1000, 1500, 2000]))
   wait(9900ms)
   expect mark_count(tab) == 4 and tally(tab) == ["On time 4"]
-  tap_after(tab, [100])
+  play(tab, taps_on("s", [12_000]))
   expect mark_count(tab) == 1 and tally(tab) == ["On time 1"]
   expect tab.is_visible("Streak: 1. Best: 4.")
 
@@ -238,31 +231,30 @@ test "a pause to read the plate isn't marked as missed" {
 }
 
 test "a rest is at least a whole turn's cuts, and at least two" {
-  (slices, gaps, expected) = each(
-    ("3-4", [500, 2000], "On time 2, Missed 3"),
-    ("3-4", [500, 2500], "On time 1"),
-    ("1", [2000, 4000], "On time 2, Missed 1"),
-    ("1", [2000, 6000], "On time 1"),
+  (slices, times, expected) = each(
+    ("3-4", [500, 2500], "On time 2, Missed 3"),
+    ("3-4", [500, 3000], "On time 1"),
+    ("1", [2000, 6000], "On time 2, Missed 1"),
+    ("1", [2000, 8000], "On time 1"),
   )
 
-  tab = open_tab("/?slices={slices}")
-  tab.set_frame_rate(4)
-  tab.click(if slices == "1" { "Tap Blueberry" } else { "Tap Strawberry" })
-  tap_after(tab, gaps, key: if slices == "1" { "a" } else { "s" })
+  (label, key) = if slices == "1" { ("Blueberry", "a") } else { ("Strawberry", "s") }
+  tab = open_with_parts([label], address: "/?slices={slices}")
+  play(tab, taps_on(key, times))
   expect tally(tab).join(", ") == expected
 }
 
 test "the advice starts afresh after a rest" {
   tab = open_with_parts(["Strawberry"])
-  tap_after(tab, [400, 2610])
+  play(tab, taps_on("s", [400, 3010]))
   expect tab.texts(css(".advice")) == ["In the last 4 turns, you were 10 ms off on average."]
 }
 
 test "a stray tap doesn't rob the accurate one" {
   tab = open_with_parts(["Strawberry"])
   var headlines = List<Text>()
-  for gap in [500, 300, 200, 500] {
-    tap_after(tab, [gap])
+  for time in [500, 800, 1000, 1500] {
+    play(tab, taps_on("s", [time]))
     headlines.push(headline(tab))
     expect last_orders().parts[1].taps == headlines.size
   }
@@ -278,9 +270,9 @@ test "a stray tap doesn't rob the accurate one" {
 
 test "of two taps that are as far from their cut, the first is credited" {
   tab = open_with_parts(["Strawberry"], frame_rate: 60)
-  tap_after(tab, [900])
+  play(tab, taps_on("s", [900]))
   expect headline(tab) == "100 ms early"
-  tap_after(tab, [200])
+  play(tab, taps_on("s", [1100]))
   expect headline(tab) == "That cut was already tapped" and tally(tab) == ["Early 1", "Extra 1"]
 }
 

@@ -3,8 +3,8 @@
 import random
 import test_tabs { BrowserTab, css, wait }
 import ../helpers {
-  FakeSpeaker, climb_from, figures, last_orders, open_on_phone, open_with_parts, play, rates,
-  set_delay,
+  FakeSpeaker, climb_from, figures, last_orders, now_ms, open_on_phone, open_with_parts, play,
+  play_by, rates, set_delay, taps_on,
 }
 import ./speaker { Speaker }
 
@@ -23,51 +23,48 @@ fn scroll_from(tab: BrowserTab, plate: Str) {
   swipe(tab, plate)
 }
 
-fn tap_strawberry(tab: BrowserTab, gaps_ms: [Int]) {
-  for gap in gaps_ms {
-    wait(Duration.from_ms(gap))
-    tab.tap("Strawberry fork")
-  }
+fn touch_strawberry(tab: BrowserTab, times_ms: [Int]) {
+  play_by(taps_on("Strawberry fork", times_ms), plate => tab.tap(plate))
 }
 
 test "scrolling from either plate after a rest leaves her marks, until her next real tap" {
   set_time_limit(120s)
   plate = each("#dish-strawberry", "#still-strawberry")
   tab = open_with_parts(["Strawberry"], on_phone: true)
-  tap_strawberry(tab, List.filled(8, 500))
+  touch_strawberry(tab, [500, 1000, 1500, 2000, 2500, 3000, 3500, 4000])
   wait(3300ms)
   land(tab, plate)
   top = tab.bounding_box(css("h1")).y
   swipe(tab, plate)
   expect tab.bounding_box(css("h1")).y < top - 100.0
   expect figures(tab, "strawberry") == ["On time", "On time 8", "Streak: 8. Best: 8."]
-  tap_strawberry(tab, [200])
+  touch_strawberry(tab, [7500])
   expect figures(tab, "strawberry") == ["On time", "On time 1", "Streak: 1. Best: 8."]
 }
 
 test "a tap that slides a little sounds and counts as it lands, and a scroll is no extra tap" {
   set_time_limit(120s)
   tab = open_with_parts(["Strawberry"], on_phone: true)
-  tap_strawberry(tab, [500, 500])
+  touch_strawberry(tab, [500, 1000])
   wait(500ms)
   land(tab, "#dish-strawberry")
   expect last_orders().parts[1].taps == 3
   tab.finger_move(css("#dish-strawberry"), 90.0, 115.0)
   wait(150ms)
   tab.finger_up()
-  tap_strawberry(tab, [350])
+  touch_strawberry(tab, [2000])
   wait(100ms)
   scroll_from(tab, "#dish-strawberry")
-  tap_strawberry(tab, [400])
+  touch_strawberry(tab, [2500])
   expect figures(tab, "strawberry") == ["On time", "On time 5", "Streak: 5. Best: 5."]
 }
 
 test "a new delay doesn't bring a scroll back as a tap" {
   set_time_limit(120s)
   tab = open_with_parts(["Blueberry", "Strawberry"], on_phone: true)
-  left = [2000, 2667, 3333, 4000].map(time => (time, Text("a")))
-  right = [2500, 3000, 3500, 4000].map(time => (time, Text("s")))
-  play(tab, left + right, 0, 7200)
+  left = taps_on("a", [2000, 2667, 3333, 4000])
+  right = taps_on("s", [2500, 3000, 3500, 4000])
+  play(tab, left + right, until: 7200)
   scroll_from(tab, "#dish-blueberry")
   set_delay(tab, "100")
   for name in ["blueberry", "strawberry"] {
@@ -105,23 +102,17 @@ test "wherever and whenever she scrolls, she ends up with what a twin who never 
     if cut % 9 is not 0 | 4 | 5 { times.push(500 * cut + [0, 0, 0, 30, -90][rng.below(5)]) }
   }
 
-  var now = 0
+  taps = taps_on("a", times) + taps_on("s", times)
   for start in starts {
     // Her finger may rest there while she plays on, before it swipes.
     box = tab.bounding_box(start)
     for is_resting in [false, true] {
       if is_resting { tab.finger_down(start, box.width / 3.0, box.height / 2.0) }
-      to = now + 50 * rng.below(14)
-      for time in times.filter(it => now <= it < to) {
-        wait(Duration.from_ms(time - now))
-        now = time
-        for player in [tab, twin] {
-          for key in ["a", "s"] { player.press(key) }
-        }
-      }
-
-      wait(Duration.from_ms(to - now))
-      now = to
+      play_by(
+        taps,
+        key => for player in [tab, twin] { player.press(key) },
+        until: now_ms() + 50 * rng.below(14),
+      )
     }
 
     toward_middle = if tab.bounding_box(start).y < 400.0 { 60.0 } else { -60.0 }
@@ -135,7 +126,7 @@ test "a scroll that starts on a mark is taken back, though the mark goes as the 
   set_time_limit(120s)
   plate = each("#dish-strawberry", "#still-strawberry")
   tab = open_with_parts(["Strawberry"], on_phone: true)
-  tap_strawberry(tab, [600])
+  touch_strawberry(tab, [600])
   wait(3400ms)
   tab.finger_down(css("{plate} .late .symbol"), 2.0, 2.0)
   expect figures(tab, "strawberry") == ["On time", "On time 1", "Streak: 1. Best: 1."]
@@ -146,12 +137,12 @@ test "a scroll that starts on a mark is taken back, though the mark goes as the 
 
 test "a scroll gives back the credit that it took, and the next tap still sounds" {
   tab = open_with_parts(["Strawberry"], on_phone: true)
-  tap_strawberry(tab, [400])
+  touch_strawberry(tab, [400])
   wait(100ms)
   scroll_from(tab, "#dish-strawberry")
   expect figures(tab, "strawberry") == ["100 ms early", "Early 1", "Streak: 0. Best: 0."]
   clicks = last_orders().parts[1].taps
-  tap_strawberry(tab, [500])
+  touch_strawberry(tab, [1000])
   expect (clicks, last_orders().parts[1].taps) == (2, 3)
 }
 
@@ -172,7 +163,7 @@ test "a step that Climb has taken stays, and one that a scroll was holding up is
 
   // The finger is either Strawberry's only tap of the fourth turn, or an extra one.
   (count, rate) = each((7, "124 bpm"), (8, "120 bpm"))
-  play(tab, taps[..count], 0, 2010)
+  play(tab, taps[..count], until: 2010)
   land(tab, "#dish-strawberry")
   wait(590ms)
   expect rates(tab) == [rate, rate]
@@ -200,7 +191,7 @@ test "a scroll is taken back just the same where a tap couldn't be judged" {
   set_time_limit(120s)
   tab = open_with_parts(["Strawberry"], on_phone: true)
   Speaker.hear.answer_next(:unclear)
-  tap_strawberry(tab, [500, 600])
+  touch_strawberry(tab, [500, 1100])
   wait(400ms)
   if each(true, false) { Speaker.hear.answer_next(:unclear) }
   scroll_from(tab, "#dish-strawberry")

@@ -1,7 +1,7 @@
 // A part in each hand. Blueberry's cuts pass every 667 ms, and Strawberry's every 500.
 import test_tabs { BrowserTab, css, open_tab, wait }
 import ../helpers {
-  FakeSpeaker, figures, last_orders, open_with_parts, owners, play, rates, sounding,
+  FakeSpeaker, figures, last_orders, open_with_parts, owners, play, rates, sounding, taps_on,
 }
 import ./speaker { Speaker }
 
@@ -14,9 +14,9 @@ const clean_plate: List<Text> = ["Your turn", "Streak: 0. Best: 0."]
 
 fn play_one_turn() -> BrowserTab {
   tab = open_with_parts(["Blueberry", "Strawberry"])
-  left = [2000, 2750, 3500].map(time => (time, Text("a")))
-  right = [2000, 2500, 3000, 3500].map(time => (time, Text("s")))
-  play(tab, left + right, 0, 3600)
+  left = taps_on("a", [2000, 2750, 3500])
+  right = taps_on("s", [2000, 2500, 3000, 3500])
+  play(tab, left + right, until: 3600)
   tab
 }
 
@@ -67,8 +67,8 @@ test "wiping one part, and then handing it back, leaves the other as it was" {
 
 test "a rest in one hand isn't a rest in the other" {
   tab = open_with_parts(["Blueberry", "Strawberry"])
-  right = [2000, 2500, 3000, 3500, 4000, 4500, 5000].map(time => (time, Text("s")))
-  play(tab, right + [(2000, Text("a")), (4667, Text("a"))], 0, 5100)
+  right = taps_on("s", [2000, 2500, 3000, 3500, 4000, 4500, 5000])
+  play(tab, right + [(2000, Text("a")), (4667, Text("a"))], until: 5100)
   expect figures(tab, "blueberry") == ["On time", "On time 1", "Streak: 1. Best: 1."]
   expect figures(tab, "strawberry") == ["On time", "On time 7", "Streak: 7. Best: 7."]
 }

@@ -17,13 +17,13 @@ fn spots(tab: BrowserTab, verdict: Str) -> List<Text?> {
 test "a tap counts as made earlier by the delay" {
   tab = open_with_parts(["Strawberry"])
   set_delay(tab, "180")
-  play(tab, four_taps, 0, 3700)
+  play(tab, four_taps, until: 3700)
   expect figures(tab, "strawberry") == ["On time", "On time 4", "Streak: 4. Best: 4."]
 }
 
 test "a new delay corrects the marks that she has, and replaces the old delay" {
   tab = open_with_parts(["Strawberry"])
-  play(tab, four_taps, 0, 3700)
+  play(tab, four_taps, until: 3700)
   expect figures(tab, "strawberry") == ["180 ms late", "Late 4", "Streak: 0. Best: 0."]
   set_delay(tab, "180")
   expect figures(tab, "strawberry") == ["On time", "On time 4", "Streak: 4. Best: 4."]
@@ -38,7 +38,7 @@ test "a new delay corrects the marks that she has, and replaces the old delay" {
 
 test "it corrects both parts" {
   tab = open_with_parts(["Blueberry", "Strawberry"])
-  play(tab, [(2120, "a"), (2787, "a"), (2120, "s"), (2680, "s")], 0, 2800)
+  play(tab, [(2120, "a"), (2787, "a"), (2120, "s"), (2680, "s")], until: 2800)
   set_delay(tab, "120")
   expect figures(tab, "blueberry") == ["On time", "On time 2", "Streak: 2. Best: 2."]
   expect figures(tab, "strawberry") == ["60 ms late", "On time 1", "Late 1", "Streak: 0. Best: 1."]
@@ -46,7 +46,7 @@ test "it corrects both parts" {
 
 test "a mark moves on both plates, even to another cut, and moves back with the delay" {
   tab = open_with_parts(["Strawberry"])
-  play(tab, [(900, "s")], 0, 1000)
+  play(tab, [(900, "s")], until: 1000)
   for _ in 0..2 {
     expect spots(tab, "early") == ["translate(32.4 99.9)", "translate(32.4 99.9)"]
     set_delay(tab, "400")
@@ -63,9 +63,9 @@ test "a tap that answers a click from before a change of speed is judged at the 
   set_tempo(tab, "Strawberry", "30")
 
   // At 2,250 ms the next cut was 250 ms away, and it's now 1,000.
-  play(tab, [(2560, "s")], 2250, 2600)
+  play(tab, [(2560, "s")], until: 2600)
   if is_set_first { expect tab.is_visible("60 ms late") }
-  play(tab, [(3750, "s")], 2600, 6000)
+  play(tab, [(3750, "s")], until: 6000)
   set_delay(tab, "500")
   expect figures(tab, "strawberry") == ["On time", "On time 1", "Late 1", "Streak: 1. Best: 1."]
   expect tab.has_text(css(".advice"), "you were 30 ms off")
@@ -75,7 +75,7 @@ test "anything but a whole number from 0 to 500 is refused, and stays until she 
   tab = open_with_parts(["Strawberry"])
   set_delay(tab, " 0180 ")
   expect tab.value("Headphone delay") == "180"
-  play(tab, four_taps, 0, 2500)
+  play(tab, four_taps, until: 2500)
   for text in ["501", "-1", "1.5", "fast", ""] {
     set_delay(tab, text)
     expect tab.texts(role(:alert)) == ["Choose a whole number from 0 to 500 ms."]
@@ -96,7 +96,7 @@ test "a delay takes Enter, which gives the keys back to the forks" {
   tab.focus("Stop")
   expect tab.value("Headphone delay") == "0"
   set_delay(tab, "180")
-  play(tab, [(680, "space"), (1180, "s")], 0, 1200)
+  play(tab, [(680, "space"), (1180, "s")], until: 1200)
   expect figures(tab, "strawberry") == ["On time", "On time 2", "Streak: 2. Best: 2."]
 }
 
@@ -108,7 +108,7 @@ test "the field is there while she has a part, and the delay lasts until she lea
   expect not tab.is_visible("Headphone delay")
   for label in ["The puzzler 3:4", "Tap Strawberry", "Wipe the plate"] { tab.click(label) }
 
-  play(tab, [(680, "s")], 0, 700)
+  play(tab, [(680, "s")], until: 700)
   expect tab.is_visible("Streak: 1. Best: 1.") and tab.address() == "/?slices=3-4"
   tab.reload()
   tab.click("Tap Strawberry")
@@ -130,7 +130,7 @@ test "what's typed in the field replaces its number, and works no fork or shortc
 
 test "setting the delay changes nothing that the speaker is told, and doesn't move the pancakes" {
   tab = open_with_parts(["Blueberry", "Strawberry"])
-  play(tab, [(100, "a"), (400, "s"), (600, "s")], 0, 1250)
+  play(tab, [(100, "a"), (400, "s"), (600, "s")], until: 1250)
   before = last_orders()
   told = Speaker.play.calls.size
   for text in ["500", "180", "0", "250"] {

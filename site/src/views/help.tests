@@ -20,7 +20,7 @@ test "the help's steps find a long headphone delay on the opening Strawberry" {
 
   set_tempo(tab, "Strawberry", "50")
   tab.click("Wipe the plate")
-  play(tab, List.filled_by(8, cut => (1200 * cut + delay, Text("s"))), 0, 9000)
+  play(tab, List.filled_by(8, cut => (1200 * cut + delay, Text("s"))), until: 9000)
   expect figures(tab, "strawberry") == ["{delay} ms late", "Late 8", "Streak: 0. Best: 0."]
   expect tab.has_text(css(".advice"), "were {delay} ms off on average. You tend to drag.")
   set_delay(tab, "{delay}")
