@@ -80,6 +80,13 @@ pub fn taps_on(target: Str, times_ms: [Int]) -> List<(Int, Text)> {
   times_ms.map(time => (time, Text(target)))
 }
 
+// A tap at every cut of a part, for some turns from a starting line. The times are in ms.
+pub fn in_time(key: Str, slices: Int, from: F64, turn_ms: F64, turns: Int) -> List<(Int, Text)> {
+  List.filled_by(slices * turns, cut => {
+    ((from + turn_ms * F64(cut) / F64(slices)).round().to_int_clamped(), Text(key))
+  })
+}
+
 // Makes each tap at its time, in ms from when the page opened. With `until`, it makes just those
 // from now to then and waits out the rest, so that one list can be played in stages.
 pub fn play_by(taps: [(Int, Text)], make_tap: fn(Str), until: Int? = none) {
@@ -104,6 +111,13 @@ pub fn now_ms() -> Int { Clock.monotonic_micros() / 1000 }
 pub fn figures(tab: BrowserTab, name: Str) -> List<Text> {
   tab.texts(css("#report-{name} :is(h2, .tally li, p.streak)")).filter(it => not it.ends_with(" 0"))
 }
+
+pub fn shown_headline(tab: BrowserTab) -> Text { tab.texts(css(".report h2")).join("") }
+
+pub fn mark_count(tab: BrowserTab) -> Int { tab.count(css(".report .mark")) }
+
+// Each pancake's rate, and then the count of clean turns.
+pub fn climb_status(tab: BrowserTab) -> Text { tab.texts(css("#clean-turns, .rate")).join(", ") }
 
 // Whose reports are shown.
 pub fn owners(tab: BrowserTab) -> List<Text> { tab.texts(css(".owner")) }

@@ -16,7 +16,7 @@ test "a press that counts as made before a change of speed goes by the old speed
   expect across_a_change(0.5, 1.0, 500) == (0.3, 0.5)
 }
 
-test "one that counts as made at rest or in a chord goes by its own speed" {
+test "a press that counts as made at rest or in a chord goes by its own speed" {
   expect across_a_change(0.0, 1.0, 300) == (-0.2, 1.0)
   expect across_a_change(65.0, 1.0, 300) == (64.8, 1.0)
 }

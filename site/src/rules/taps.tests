@@ -18,7 +18,7 @@ test "a closer tap takes the credit, and a farther one earns nothing and leaves 
   expect matches(4, [20, 25, 37, 50]) == [(1, false), (1, true), (1, false), (2, true)]
 }
 
-test "closer means in milliseconds, at each tap's own speed" {
+test "which tap is closer to a cut goes by milliseconds, at each tap's own speed" {
   var attempt = Attempt(4)
   attempt.tap(steady_press(2400, 0.1))
   attempt.tap(steady_press(270, 1.0))

@@ -15,7 +15,7 @@ test "the arrows change the speed for as long as they're held, down to a full st
   expect rates(tab) == ["at rest", "at rest"]
 }
 
-test "the other shortcuts do what the help says" {
+test "C, B, Escape and M do what the help says" {
   tab = open_tab("/")
   tab.set_frame_rate(4)
   tab.press("c")
@@ -56,21 +56,4 @@ test "a shortcut that's held acts just once, unless it's an arrow" {
   tab.key_repeat(key)
   wait(50ms)
   expect (last_orders() != before) == (key is "left" | "right")
-}
-
-test "the help explains two parts, a typed tempo and Climb" {
-  tab = open_tab("/")
-  tab.click("How it works")
-  for words in ["Tap on a second pancake", "from 20 to 480 bpm", "goes up by 4 bpm"] {
-    expect tab.has_text(role(:dialog), words)
-  }
-}
-
-test "the help says how to find her headphone delay" {
-  tab = open_tab("/")
-  tab.click("How it works")
-  expect tab.has_text(
-    role(:dialog),
-    "tap along by ear. Then type there how late you were on average",
-  )
 }

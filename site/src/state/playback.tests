@@ -1,6 +1,10 @@
 import test_tabs { css, open_tab, role }
-import ../helpers { FakeSpeaker, figures, last_orders, open_with_parts, play, sounding }
+import ../helpers {
+  FakeSpeaker, figures, last_orders, open_with_parts, play, shown_headline, sounding, taps_on,
+}
+import ../rules/cuts
 import ../rules/hearing { Sound }
+import ../rules/spindle { Reading }
 import ../rules/synth { Progress }
 
 with test_tabs, Speaker = FakeSpeaker {}
@@ -44,6 +48,13 @@ test "a browser that can't make the sound says so" with Speaker = FakeSpeaker { 
 fn steady_sound(seconds: F64, speed: F64) -> Hearing {
   answers = [Progress { position: 0, seconds: 0.0, speed, cue: 0.0 }]
   :playing(Sound { seconds, answers, ordered_speed: speed })
+}
+
+test "a tap is judged by what's heard, even when that lags the page" {
+  tab = open_with_parts(["Strawberry"], frame_rate: 60)
+  Speaker.play.answer_next(Reading { position: cuts.to_ticks(0.25), time: 700.0 })
+  play(tab, taps_on("s", [700]))
+  expect shown_headline(tab) == "On time"
 }
 
 test "a tap goes by the sound, wherever the picture is" {

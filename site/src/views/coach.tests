@@ -1,5 +1,5 @@
 import test_tabs { css, open_blank_tab, open_tab, wait }
-import ../helpers { FakeSpeaker, open_with_parts, rates }
+import ../helpers { FakeSpeaker, open_with_parts, rates, shown_headline }
 import ../state/speaker { Speaker }
 
 with test_tabs, Speaker = FakeSpeaker {}
@@ -86,7 +86,7 @@ test "while a part is taken over, the coach and the headline agree" {
   for pins in ["escape", "shift+a", "shift+s", "shift+d", "escape"] {
     for pace in ["0", "0.3", "1", "1.5", "2.55"] {
       tab.type("Speed", pace)
-      headline = tab.texts(css(".report h2")).join("")
+      headline = shown_headline(tab)
       headlines.add(headline)
       expected: Text = match headline {
         "Too fast to tap" => too_fast

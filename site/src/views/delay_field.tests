@@ -36,7 +36,7 @@ test "a new delay corrects the marks that she has, and replaces the old delay" {
   expect figures(tab, "strawberry") == ["180 ms late", "Late 4", "Streak: 0. Best: 0."]
 }
 
-test "it corrects both parts" {
+test "a new delay corrects the marks of both parts" {
   tab = open_with_parts(["Blueberry", "Strawberry"])
   play(tab, [(2120, "a"), (2787, "a"), (2120, "s"), (2680, "s")], until: 2800)
   set_delay(tab, "120")
@@ -71,7 +71,7 @@ test "a tap that answers a click from before a change of speed is judged at the 
   expect tab.has_text(css(".advice"), "you were 30 ms off")
 }
 
-test "anything but a whole number from 0 to 500 is refused, and stays until she leaves the field" {
+test "any delay but a whole number from 0 to 500 is refused, and stays until she leaves the field" {
   tab = open_with_parts(["Strawberry"])
   set_delay(tab, " 0180 ")
   expect tab.value("Headphone delay") == "180"
@@ -100,7 +100,7 @@ test "a delay takes Enter, which gives the keys back to the forks" {
   expect figures(tab, "strawberry") == ["On time", "On time 2", "Streak: 2. Best: 2."]
 }
 
-test "the field is there while she has a part, and the delay lasts until she leaves the page" {
+test "the delay field is there while she has a part, and the delay lasts until she leaves the page" {
   tab = open_with_parts(["Strawberry"])
   expect tab.value("Headphone delay") == "0"
   set_delay(tab, "180")
@@ -115,7 +115,7 @@ test "the field is there while she has a part, and the delay lasts until she lea
   expect tab.value("Headphone delay") == "0"
 }
 
-test "what's typed in the field replaces its number, and works no fork or shortcut" {
+test "what's typed in the delay field replaces its number, and works no fork or shortcut" {
   tab = open_with_parts(["Strawberry"])
   before = last_orders()
   tab.click(role(:field, "Headphone delay"))

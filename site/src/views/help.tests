@@ -1,4 +1,3 @@
-// Follows the help's way to find a headphone delay.
 import test_tabs { css, open_tab, role }
 import ../helpers { FakeSpeaker, figures, play, set_delay, set_tempo, steady_press }
 import ../rules/headphones
@@ -8,6 +7,23 @@ import ../rules/tempo
 import ../state/speaker { Speaker }
 
 with test_tabs, Speaker = FakeSpeaker {}
+
+test "the help explains two parts, a typed tempo and Climb" {
+  tab = open_tab("/")
+  tab.click("How it works")
+  for words in ["Tap on a second pancake", "from 20 to 480 bpm", "goes up by 4 bpm"] {
+    expect tab.has_text(role(:dialog), words)
+  }
+}
+
+test "the help says how to find her headphone delay" {
+  tab = open_tab("/")
+  tab.click("How it works")
+  expect tab.has_text(
+    role(:dialog),
+    "tap along by ear. Then type there how late you were on average",
+  )
+}
 
 test "the help's steps find a long headphone delay on the opening Strawberry" {
   set_time_limit(120s)

@@ -24,7 +24,7 @@ test "four, five and six spin up to C, E and G" {
   expect tab.is_visible("Major chord")
 }
 
-test "a recipe clears away the old pancakes' forks, and the player's turn" {
+test "a recipe clears away the old pancakes' forks, and ends the player's part" {
   tab = open_tab("/?slices=4-5-6-7")
   tab.click("Tap Orange")
   tab.click("Hemiola 2:3")

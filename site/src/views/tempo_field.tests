@@ -1,6 +1,7 @@
 import test_tabs { css, open_tab, role, wait }
 import ../helpers {
-  FakeSpeaker, figures, forks_down, last_orders, open_with_parts, rates, set_tempo, sounding,
+  FakeSpeaker, figures, forks_down, last_orders, mark_count, open_with_parts, rates, set_tempo,
+  sounding,
 }
 import ../state/speaker { Speaker }
 
@@ -56,7 +57,7 @@ test "a tempo keeps her marks, and gives the keys back to the forks" {
   expect tab.value("Strawberry tempo") == ""
 }
 
-test "what's typed in the field works no fork or shortcut" {
+test "what's typed in a tempo field works no fork or shortcut" {
   tab = open_tab("/?slices=3-4-5")
   tab.click("Tap Blueberry")
   tab.click("Pin Strawberry")
@@ -73,7 +74,7 @@ test "what's typed in the field works no fork or shortcut" {
   expect tab.value("Kiwi tempo") == "asDcbxm? s"
 }
 
-test "a key that's let go in the field still lifts its fork" {
+test "a key that's let go in a tempo field still lifts its fork" {
   tab = open_tab("/")
   tab.key_down("a")
   tab.focus("Blueberry tempo")
@@ -105,5 +106,5 @@ test "after a tempo, Space taps her part, or holds that pancake's fork if she ha
   tab.click("Tap Strawberry")
   set_tempo(tab, "Blueberry", "70")
   tab.press("space")
-  expect tab.count(css(".report .mark")) == 1
+  expect mark_count(tab) == 1
 }
