@@ -1,13 +1,10 @@
 #!/usr/bin/env -S python3 -B
 """Checks in Chromium that setting a headphone delay moves her tap, but makes and moves no click."""
 from support.chromium import open_tab
-from support.steps import click, clicks, enter, listen, shown_error_ms
+from support.steps import clicks, enter, listen, shown_error_ms, take_over_blueberry
 
 with open_tab() as tab:
-    tab.visit("/?slices=4")
-    tab.press("x")
-    for label in ["Tap Blueberry", "Pin Blueberry"]:
-        click(tab, label)
+    take_over_blueberry(tab, "/?slices=4")
     cut = clicks(listen(tab, 0.6), "left")[0]
     tab.run(f"ear.tapLate('a', {cut}, 0.5, 0.15)")
     error_ms = shown_error_ms(tab)

@@ -5,8 +5,8 @@ Times are measured in samples, so they don't depend on how busy the machine is.
 """
 import cmath
 
-from support.chromium import open_tab
-from support.steps import click, clicks, enter, listen, shown_error_ms
+from support.chromium import run_tests
+from support.steps import click, clicks, enter, listen, shown_error_ms, take_over_blueberry
 
 EARS = ["left", "right"]
 
@@ -110,11 +110,7 @@ def two_keys_at_the_same_instant_both_sound(tab):
 
 
 def tapping_along_with_the_sound_climbs_from_a_typed_tempo(tab):
-    tab.visit("/?slices=1")
-    tab.run("ear.extraDelay = 0.2")
-    tab.press("x")
-    for label in ["Tap Blueberry", "Pin Blueberry"]:
-        click(tab, label)
+    take_over_blueberry(tab, "/?slices=1", before_sound="ear.extraDelay = 0.2")
     enter(tab, ".station input", "120")
     expect_rhythm(tab, [500])
     tab.run("document.querySelector('[role=switch]').click()")
@@ -129,16 +125,11 @@ def tapping_along_with_the_sound_climbs_from_a_typed_tempo(tab):
     expect_rhythm(tab, [484])
 
 
-TESTS = [
+run_tests(
     a_pancake_clicks_at_its_cuts_while_it_is_held,
     four_five_and_six_spin_up_to_a_major_chord_that_can_be_muted,
     a_tap_is_judged_by_what_is_heard_even_between_frames,
     the_sound_joins_the_spindle_where_it_is_each_time_that_it_starts,
     two_keys_at_the_same_instant_both_sound,
     tapping_along_with_the_sound_climbs_from_a_typed_tempo,
-]
-
-with open_tab() as browser_tab:
-    for test in TESTS:
-        print(test.__name__.replace("_", " "), flush=True)
-        test(browser_tab)
+)

@@ -2,8 +2,8 @@
 """Holds the page up in each way that a device can, and checks its verdicts against the sound."""
 import random
 
-from support.chromium import open_tab
-from support.steps import click, enter, misjudged_by_ms, shown_error_ms
+from support.chromium import run_tests
+from support.steps import RECORD_ONSETS, enter, misjudged_by_ms, shown_error_ms, take_over_blueberry
 
 # Each of these runs in the page before its sound starts.
 LAGS = {
@@ -26,18 +26,10 @@ LAGS = {
 NO_OUTPUT_CLOCK = "AudioContext.prototype.getOutputTimestamp = () => ({ contextTime: 0, performanceTime: 0 })"
 
 
-def take_over(tab, lag):
-    tab.visit("/?slices=4")
-    tab.run(f"ear.processor = 'onsets'; {lag}")
-    tab.press("x")
-    for label in ["Tap Blueberry", "Pin Blueberry"]:
-        click(tab, label)
-
-
 def a_verdict_is_right_after_each_change_of_speed(tab):
     draw = random.Random(1)
     for name, lag in LAGS.items():
-        take_over(tab, lag)
+        take_over_blueberry(tab, "/?slices=4", before_sound=RECORD_ONSETS + lag)
         errors = []
         for bpm in [draw.randrange(110, 140), draw.randrange(70, 100)]:
             tab.run(f"ear.extraDelay = {draw.choice([0, 0.08, 0.2])}")
@@ -50,7 +42,7 @@ def a_verdict_is_right_after_each_change_of_speed(tab):
 
 def a_sound_that_cannot_be_timed_leaves_a_tap_unjudged_until_it_stops(tab):
     for stop in [lambda: tab.press("m"), lambda: tab.run("ear.audio.suspend()")]:
-        take_over(tab, NO_OUTPUT_CLOCK)
+        take_over_blueberry(tab, "/?slices=4", before_sound=RECORD_ONSETS + NO_OUTPUT_CLOCK)
         tab.run("ear.steadyCut(0.5)")
         tab.press("a")
         assert shown_error_ms(tab) is None
@@ -60,12 +52,7 @@ def a_sound_that_cannot_be_timed_leaves_a_tap_unjudged_until_it_stops(tab):
         assert shown_error_ms(tab) is not None
 
 
-TESTS = [
+run_tests(
     a_verdict_is_right_after_each_change_of_speed,
     a_sound_that_cannot_be_timed_leaves_a_tap_unjudged_until_it_stops,
-]
-
-with open_tab() as browser_tab:
-    for test in TESTS:
-        print(test.__name__.replace("_", " "), flush=True)
-        test(browser_tab)
+)

@@ -96,3 +96,11 @@ def open_tab():
     ):
         threading.Thread(target=server.serve_forever, daemon=True).start()
         yield Tab(browser.stdin, messages(browser.stdout), f"http://127.0.0.1:{server.server_port}")
+
+
+def run_tests(*tests):
+    """Runs each function in turn on one tab, and prints its name as its title."""
+    with open_tab() as tab:
+        for test in tests:
+            print(test.__name__.replace("_", " "), flush=True)
+            test(tab)

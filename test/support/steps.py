@@ -1,5 +1,8 @@
 """Works the page, and listens to it."""
 
+# A script for the page, after which the ear records only when each click begins.
+RECORD_ONSETS = "ear.processor = 'onsets';"
+
 
 def listen(tab, seconds):
     tab.run("ear.settle()")
@@ -21,6 +24,20 @@ def click(tab, label):
     """Works a button without a pointer, and so without waking the sound."""
     has_label = f"it => (it.ariaLabel ?? it.textContent) == {label!r}"
     tab.run(f"[...document.querySelectorAll('button')].find({has_label}).click()")
+
+
+def take_over_blueberry(tab, address, before_sound=""):
+    """Opens the page with Blueberry as her part, pinned so that she hears it, at Tap's own speed.
+
+    `before_sound` is a script to run in the page before its sound starts.
+    """
+    tab.visit(address)
+    tab.run(before_sound)
+
+    # The key wakes the sound, as the buttons can't.
+    tab.press("x")
+    for label in ["Tap Blueberry", "Pin Blueberry"]:
+        click(tab, label)
 
 
 def enter(tab, selector, text):
