@@ -1,7 +1,8 @@
 // What starts Climb's count of clean turns again, and what leaves it alone.
 import test_tabs { BrowserTab, css, wait }
 import ../helpers {
-  FakeSpeaker, climb_from, climb_status, in_time, open_with_parts, play, set_delay, set_tempo,
+  FakeSpeaker, climb_from, climb_status, figures, in_time, open_with_parts, play, set_delay,
+  set_tempo, shown_headline,
 }
 import ./speaker { Speaker }
 
@@ -85,6 +86,34 @@ test "a new delay starts the count again, but not one that's refused or the same
   set_time_limit(120s)
   (text, expected) = each(("10", "0 0 1"), ("501", "2 3 0"), ("0", "2 3 0"))
   expect counts_after([:type_delay(text)]) == expected
+}
+
+test "a tap that can't be judged spoils its turn and ends her streak, but isn't missed" {
+  tab = open_with_parts(["Strawberry"])
+  tab.click("Climb")
+  taps = in_time("s", 4, 2000.0, 2000.0, 3)
+  play(tab, taps, until: 4400)
+  Speaker.hear.answer_next(:unclear)
+  play(tab, taps, until: 4600)
+  expect shown_headline(tab) == "Can’t judge that tap" and tab.is_visible("Clean turns: 1 of 4.")
+  play(tab, taps, until: 6200)
+  expect tab.is_visible("Clean turns: 0 of 4.")
+  play(tab, taps, until: 8200)
+  expect figures(tab, "strawberry") == ["On time", "On time 11", "Streak: 6. Best: 6."]
+  expect tab.is_visible("Clean turns: 1 of 4.")
+}
+
+test "the turn that's drawn as Climb goes on doesn't count, though she hasn't yet heard it begin" {
+  set_time_limit(120s)
+  tab = open_with_parts(["Strawberry"])
+  set_delay(tab, "180")
+  wait(2100ms)
+  tab.click("Climb")
+  taps = in_time("s", 4, 2180.0, 2000.0, 6)
+  play(tab, taps, until: 10_300)
+  expect climb_status(tab) == "90 bpm, 120 bpm, Clean turns: 3 of 4."
+  play(tab, taps, until: 12_300)
+  expect climb_status(tab) == "93 bpm, 124 bpm, Clean turns: 0 of 4."
 }
 
 test "typing a tempo that's only shown rounded to that number starts the count again" {

@@ -155,6 +155,21 @@ test "a scroll takes back no other tap, even if the plate was wiped under the fi
   expect figures(tab, "strawberry") == ["On time", "On time 1", "Streak: 1. Best: 1."]
 }
 
+test "an interruption takes back the tap of the finger that's down, and not one that has lifted" {
+  tab = open_with_parts(["Blueberry", "Strawberry"], on_phone: true)
+  wait(2s)
+  for label in ["Blueberry", "Strawberry"] { tab.tap("{label} fork") }
+
+  wait(600ms)
+  tab.finger_down("Blueberry fork", 90.0, 120.0)
+  tab.finger_down("Strawberry fork", 90.0, 120.0, finger: 2)
+  tab.finger_up()
+  expect figures(tab, "strawberry") == ["100 ms late", "On time 1", "Late 1", "Streak: 0. Best: 1."]
+  tab.cancel_touch()
+  expect figures(tab, "blueberry") == ["67 ms early", "On time 1", "Early 1", "Streak: 0. Best: 1."]
+  expect figures(tab, "strawberry") == ["On time", "On time 1", "Streak: 1. Best: 1."]
+}
+
 test "a step that Climb has taken stays, and one that a scroll was holding up is taken" {
   set_time_limit(120s)
   tab = open_with_parts(["Blueberry", "Strawberry"], address: "/?slices=1-1", on_phone: true)

@@ -1,7 +1,8 @@
 // A part in each hand. Blueberry's cuts pass every 667 ms, and Strawberry's every 500.
 import test_tabs { BrowserTab, css, open_tab, wait }
 import ../helpers {
-  FakeSpeaker, figures, last_orders, open_with_parts, owners, play, rates, sounding, taps_on,
+  FakeSpeaker, figures, last_orders, open_with_parts, owners, play, rates, set_delay, set_tempo,
+  sounding, taps_on,
 }
 import ./speaker { Speaker }
 
@@ -87,6 +88,19 @@ test "two keys or two fingers at the same instant both count, and both sound" {
 
   expect last_orders().parts.map(part => part.taps) == [1, 1, 0, 0, 0]
   expect tab.texts(css(".report h2")) == ["On time", "On time"]
+}
+
+test "after a tempo, a delay or Climb, Space taps her newest part, though she wiped the other" {
+  tab = open_with_parts(["Strawberry", "Blueberry"])
+  tab.click(css("#report-strawberry button", text: "Wipe the plate"))
+  match each("tempo", "delay", "Climb") {
+    "tempo" => set_tempo(tab, "Strawberry", "100")
+    "delay" => set_delay(tab, "100")
+    else => tab.click("Climb")
+  }
+
+  tab.press("space")
+  expect mark_counts(tab, "blueberry") == (1, 1) and mark_counts(tab, "strawberry") == (0, 0)
 }
 
 test "a third part hands back the first, and a chord or a recipe ends both" {

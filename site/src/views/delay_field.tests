@@ -1,7 +1,8 @@
 // Three against four opens at 90 and 120 bpm, where a turn takes 2,000 ms.
 import test_tabs { BrowserTab, css, role, wait }
 import ../helpers {
-  FakeSpeaker, figures, forks_down, last_orders, open_with_parts, play, set_delay, set_tempo,
+  FakeSpeaker, figures, forks_down, last_orders, open_with_parts, play, rates, set_delay, set_tempo,
+  taps_on,
 }
 import ../state/speaker { Speaker }
 
@@ -71,6 +72,31 @@ test "a tap that answers a click from before a change of speed is judged at the 
   expect tab.has_text(css(".advice"), "you were 30 ms off")
 }
 
+test "under any delay, no cut is missed beside a tap that couldn't be judged" {
+  tab = open_with_parts(["Strawberry"])
+  play(tab, taps_on("s", [2100]))
+  Speaker.hear.answer_next(:unclear)
+  play(tab, taps_on("s", [2600, 3100, 3600]))
+  expect figures(tab, "strawberry") == ["100 ms late", "Late 3", "Streak: 0. Best: 0."]
+  set_delay(tab, "100")
+  expect figures(tab, "strawberry") == ["On time", "On time 3", "Streak: 2. Best: 2."]
+  set_delay(tab, "0")
+  expect figures(tab, "strawberry") == ["100 ms late", "Late 3", "Streak: 0. Best: 0."]
+}
+
+test "a press just after Stop is no tap, though it answers a click from before" {
+  tab = open_with_parts(["Strawberry"])
+  set_delay(tab, "180")
+  play(tab, four_taps, until: 3100)
+  tab.click("Stop")
+  play(tab, four_taps, until: 3200)
+  expect figures(tab, "strawberry") == ["Crank it to carry on", "On time 2", "Streak: 2. Best: 2."]
+  wait(800ms)
+  set_tempo(tab, "Strawberry", "120")
+  play(tab, taps_on("s", [4580]))
+  expect figures(tab, "strawberry") == ["On time", "On time 3", "Missed 1", "Streak: 1. Best: 2."]
+}
+
 test "any delay but a whole number from 0 to 500 is refused, and stays until she leaves the field" {
   tab = open_with_parts(["Strawberry"])
   set_delay(tab, " 0180 ")
@@ -88,6 +114,18 @@ test "any delay but a whole number from 0 to 500 is refused, and stays until she
   tab.click("Hemiola 2:3")
   tab.click("Tap Blueberry")
   expect tab.value("Headphone delay") == "180"
+}
+
+test "leaving a field ends its refusal, and keeps a refused tempo but not a refused delay" {
+  tab = open_with_parts(["Strawberry"])
+  set_delay(tab, "180")
+  set_tempo(tab, "Strawberry", "500")
+  expect tab.texts(role(:alert)) == ["Choose a whole number from 20 to 480 bpm."]
+  set_delay(tab, "600")
+  expect tab.texts(role(:alert)) == ["Choose a whole number from 0 to 500 ms."]
+  tab.focus("Stop")
+  expect tab.count(role(:alert)) == 0 and rates(tab) == ["90 bpm", "120 bpm"]
+  expect (tab.value("Strawberry tempo"), tab.value("Headphone delay")) == ("500", "180")
 }
 
 test "a delay takes Enter, which gives the keys back to the forks" {

@@ -1,5 +1,7 @@
 import test_tabs { css, open_tab, wait }
-import ../helpers { FakeSpeaker, forks_down, rates, slice_counts, sounding }
+import ../helpers {
+  FakeSpeaker, forks_down, mark_count, open_with_parts, rates, slice_counts, sounding,
+}
 import ../state/speaker { Speaker }
 
 with test_tabs, Speaker = FakeSpeaker {}
@@ -118,4 +120,17 @@ test "the pointer keeps its fork down across a recipe too" {
   expect sounding() == [5]
   tab.pointer_up()
   expect sounding() == []
+}
+
+test "after a recipe, a key that has tapped holds its fork, but a pointer that has tapped doesn't" {
+  tab = open_with_parts(["Blueberry", "Strawberry"])
+  tab.key_down("a")
+  tab.hover("Strawberry fork")
+  tab.pointer_down()
+  expect mark_count(tab) == 2
+  tab.press_in("Major 4:5:6", "enter")
+  tab.press("escape")
+  expect forks_down(tab) == "A" and sounding() == [4]
+  tab.key_up("a")
+  expect forks_down(tab) == "" and sounding() == []
 }
