@@ -1,10 +1,10 @@
 import test_tabs { BrowserTab, css, open_blank_tab, open_tab, wait }
 import ./rules/cuts { Slices }
-import ./rules/headphones { Press }
-import ./rules/hearing { Hearing }
+import ./rules/sound_heard { Hearing }
 import ./rules/spindle { Reading, Spindle }
 import ./rules/synth { Orders }
 import ./rules/taps { Attempt }
+import ./rules/timing { Timing }
 import ./rules/trail { Trail }
 import ./state/speaker { Speaker }
 
@@ -20,15 +20,16 @@ pub FakeSpeaker is Speaker {
   fn is_broken(self) -> Bool { not @works }
 }
 
-// A press at this time, on a spindle that has kept one speed since it left the starting line.
-pub fn steady_press(time_ms: Int, speed: F64) -> Press {
-  Press(F64(time_ms), Spindle(speed), Trail())
+// The timing of a tap at this time, on a spindle that has kept one speed since it left the starting
+// line.
+pub fn steady_timing(time_ms: Int, speed: F64) -> Timing {
+  Timing(:page_clock, F64(time_ms), Spindle(speed), Trail())
 }
 
 // Taps at these times, on a spindle that turns at whatever speed passes a cut every 500 ms.
 pub fn tapped_at(times_ms: [Int], slices: Slices = 4) -> Attempt {
   var attempt = Attempt(slices)
-  for time in times_ms { attempt.tap(steady_press(time, 2.0 / F64(slices))) }
+  for time in times_ms { attempt.tap(steady_timing(time, 2.0 / F64(slices))) }
 
   attempt
 }

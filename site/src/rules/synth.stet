@@ -73,13 +73,14 @@ pub fn Synth.obey(edit self, orders: Orders) {
   }
 }
 
-// The spindle is at this position at this second on the audio clock, and turns on at this speed.
-// That second is counted from `cue`, and means nothing until the cue has come.
-pub data Progress { position: Int, seconds: F64, speed: F64, cue: F64 }
+// The synth's answer to its orders. The spindle is at this position at this second on the audio
+// clock, and turns on at this speed. That second is counted from `cue`, and means nothing until the
+// cue has come.
+pub data Answer { position: Int, seconds: F64, speed: F64, cue: F64 }
 
 // A glide ends up where the spindle would if it kept its speed that long, and then changed at once.
-pub fn Synth.progress(self) -> Progress {
-  Progress {
+pub fn Synth.answer(self) -> Answer {
+  Answer {
     position: @position + cuts.to_ticks(@speed * glide_seconds),
     seconds: @cue + F64(@samples_since_cue) / @sample_rate + glide_seconds,
     speed: @wanted_speed,

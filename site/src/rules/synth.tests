@@ -176,18 +176,18 @@ test "the synth tells the time from the sample at which its cue comes" {
   }
 
   // The cue came 12.5 ms after the spindle left the starting line.
-  progress = synth.progress()
-  expect progress.cue == 7.5
-  expect cuts.to_turns(progress.position).is_near(0.5 * (progress.seconds - 7.4875), 1e-5)
+  answer = synth.answer()
+  expect answer.cue == 7.5
+  expect cuts.to_turns(answer.position).is_near(0.5 * (answer.seconds - 7.4875), 1e-5)
 }
 
-test "the progress that's given as a speed is ordered says where the glide will end up" {
+test "the answer that's given as a speed is ordered says where the glide will end up" {
   (from, to) = (each(0.0, 0.5, 65.0), each(0.125, 2.0))
   var synth = Synth(rate, 0, from)
   synth.obey(held([], to))
-  progress = synth.progress()
+  answer = synth.answer()
   _ = listen(edit synth, held([], to), 500)
-  expected = cuts.to_turns(progress.position) + progress.speed * (0.5 - progress.seconds)
+  expected = cuts.to_turns(answer.position) + answer.speed * (0.5 - answer.seconds)
 
   // The glide goes in whole samples, so this is right to two of them.
   expect cuts.to_turns(synth.position).is_near(expected, 2.0 * max(from, to) / rate)

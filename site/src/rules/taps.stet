@@ -1,6 +1,7 @@
 // Matches each tap to a cut.
 import ./cuts { Slices }
-import ./headphones { Delay, Press }
+import ./headphone_delay { Delay }
+import ./timing { Timing }
 
 // `position` and `speed` are the spindle's when the tap counts as made, in ticks and turns a
 // second. `error_ms` is negative for an early tap.
@@ -10,7 +11,7 @@ pub data Tap { position: Int, speed: F64, cut: Int, error_ms: Int, is_credited: 
 pub type Attempt {
   pub readonly slices: Slices,
   pub readonly delay: Delay,
-  pub readonly presses: List<Press>,
+  pub readonly presses: List<Timing>,
   pub readonly taps: List<Tap>,
 }
   // There's a tap for each press, which counts as made earlier by the delay.
@@ -81,7 +82,7 @@ pub fn Attempt.take_back(edit self, place: Int) {
   self = replay(@presses[..place] + @presses[place + 1..], @slices, @delay)
 }
 
-fn replay(presses: [Press], slices: Slices, delay: Delay) -> Attempt {
+fn replay(presses: [Timing], slices: Slices, delay: Delay) -> Attempt {
   claim result.slices == slices and result.delay == delay and identical(result.presses, presses)
 
   var attempt = Attempt(slices, delay: delay)
@@ -92,7 +93,7 @@ fn replay(presses: [Press], slices: Slices, delay: Delay) -> Attempt {
 
 // A second tap at a cut stays matched to it, and takes its credit by being closer. Moving it to a
 // free neighbor would steal the credit for a cut that the player is still about to tap.
-pub fn Attempt.tap(edit self, press: Press) {
+pub fn Attempt.tap(edit self, press: Timing) {
   claim @slices == old @slices and @delay == old @delay
   claim identical(@presses, old @presses + [press])
 

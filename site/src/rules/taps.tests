@@ -1,11 +1,11 @@
-import ../helpers { steady_press }
+import ../helpers { steady_timing }
 import ./spindle { Spindle }
 import ./trail { Trail }
 
 // Taps at these hundredths of a turn, and gives each tap's cut and whether it was credited.
 fn matches(slices: Slices, hundredths: [Int]) -> List<(Int, Bool)> {
   var attempt = Attempt(slices)
-  for at in hundredths { attempt.tap(steady_press(20 * at, 0.5)) }
+  for at in hundredths { attempt.tap(steady_timing(20 * at, 0.5)) }
 
   attempt.taps.map(tap => (tap.cut, tap.is_credited))
 }
@@ -20,14 +20,16 @@ test "a closer tap takes the credit, and a farther one earns nothing and leaves 
 
 test "which tap is closer to a cut goes by milliseconds, at each tap's own speed" {
   var attempt = Attempt(4)
-  attempt.tap(steady_press(2400, 0.1))
-  attempt.tap(steady_press(270, 1.0))
+  attempt.tap(steady_timing(2400, 0.1))
+  attempt.tap(steady_timing(270, 1.0))
   expect attempt.taps.map(tap => (tap.error_ms, tap.is_credited)) == [(-100, false), (20, true)]
 }
 
 test "errors that round to the same millisecond are a tie" {
   var attempt = Attempt(4)
-  for time in [399.6, 599.6] { attempt.tap(Press(time, Spindle(0.5), Trail())) }
+  for time in [399.6, 599.6] {
+    attempt.tap(Timing(:page_clock, time, Spindle(0.5), Trail()))
+  }
 
   expect attempt.taps.map(tap => (tap.error_ms, tap.is_credited)) == [(-100, true), (100, false)]
 }
@@ -56,7 +58,7 @@ test "taps in any order match a search of all the cuts" (slices: Slices, places:
 
 test "a new delay can move a tap to another cut, and a cut's credit to another tap" {
   var attempt = Attempt(4)
-  for time in [520, 690, 1300] { attempt.tap(steady_press(time, 0.5)) }
+  for time in [520, 690, 1300] { attempt.tap(steady_timing(time, 0.5)) }
 
   expect attempt.taps.map(tap => (tap.cut, tap.error_ms, tap.is_credited))
     == [(1, 20, true), (1, 190, false), (3, -200, true)]
@@ -71,7 +73,7 @@ test "after any delays, the taps are those of presses made earlier by the last o
 ) {
   var attempt = Attempt(slices), last_delay = 0
   for (time, new_delay) in steps {
-    attempt.tap(steady_press(time, 0.25))
+    attempt.tap(steady_timing(time, 0.25))
     if new_delay is some(delay) {
       attempt.set_delay(delay)
       last_delay = delay
@@ -79,7 +81,7 @@ test "after any delays, the taps are those of presses made earlier by the last o
   }
 
   var earlier = Attempt(slices)
-  for (time, _) in steps { earlier.tap(steady_press(Int(time) - last_delay, 0.25)) }
+  for (time, _) in steps { earlier.tap(steady_timing(Int(time) - last_delay, 0.25)) }
 
   expect attempt.taps == earlier.taps
 }

@@ -1,6 +1,6 @@
 // Tells the speaker what to play, and keeps the picture in step with what's heard.
-import ../rules/hearing { Hearing }
 import ../rules/pancakes { Topping }
+import ../rules/sound_heard { Hearing }
 import ../rules/synth { Orders, Part }
 import ./forks
 import ./motion

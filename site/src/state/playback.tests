@@ -3,9 +3,9 @@ import ../helpers {
   FakeSpeaker, figures, last_orders, open_with_parts, play, shown_headline, sounding, taps_on,
 }
 import ../rules/cuts
-import ../rules/hearing { Sound }
+import ../rules/sound_heard { Sound }
 import ../rules/spindle { Reading }
-import ../rules/synth { Progress }
+import ../rules/synth { Answer }
 
 with test_tabs, Speaker = FakeSpeaker {}
 
@@ -46,7 +46,7 @@ test "a browser that can't make the sound says so" with Speaker = FakeSpeaker { 
 
 // She's hearing this second of a sound that has kept one speed since it left the starting line.
 fn steady_sound(seconds: F64, speed: F64) -> Hearing {
-  answers = [Progress { position: 0, seconds: 0.0, speed, cue: 0.0 }]
+  answers = [Answer { position: 0, seconds: 0.0, speed, cue: 0.0 }]
   :playing(Sound { seconds, answers, ordered_speed: speed })
 }
 

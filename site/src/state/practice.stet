@@ -1,11 +1,12 @@
 // The parts that the player has taken over, if any.
 import ../rules/cuts { Slices }
-import ../rules/headphones { Delay, Press }
-import ../rules/hearing { Hearing }
+import ../rules/headphone_delay { Delay }
 import ../rules/pancakes { Pancake, Topping }
 import ../rules/score { Mark }
+import ../rules/sound_heard { Hearing }
 import ../rules/taps { Attempt }
 import ../rules/tempo { Zone }
+import ../rules/timing { Timing }
 import ./climbing
 import ./forks
 import ./motion
@@ -137,8 +138,8 @@ fn record(topping: Topping, time: F64, pointer: Int?, hearing: Hearing) {
   // very time, and with how the spindle was turning up to then.
   claim before Attempt.tap(_, pressed) {
     match hearing {
-      :playing(sound) => identical(some(pressed), sound.press())
-      :silence => identical(pressed, Press(time, old motion.shaft, old motion.past))
+      :playing(sound) => identical(some(pressed), sound.timing())
+      :silence => identical(pressed, Timing(:page_clock, time, old motion.shaft, old motion.past))
       :unclear => false
     }
   }
@@ -151,7 +152,7 @@ fn record(topping: Topping, time: F64, pointer: Int?, hearing: Hearing) {
   }
 
   spec is_heard_as_a_beat = hearing is :playing(sound)
-    and sound.press() is some(heard)
+    and sound.timing() is some(heard)
     and every part in old @sessions {
       part.topping != topping or tempo.zone(heard.shaft.speed() * F64(part.attempt.slices)) == :beat
     }
@@ -165,7 +166,7 @@ fn record(topping: Topping, time: F64, pointer: Int?, hearing: Hearing) {
 
   place = @sessions.find_where(it => it.topping == topping and it.zone() == :beat) else return
   edit session = @sessions[place]
-  timed = timing(hearing, time, session.attempt.slices)
+  timed = timing_of(hearing, time, session.attempt.slices)
   if timed is some(pressed) { session.attempt.tap(pressed) }
   session.strokes.push(Stroke { is_judged: timed is not none, pointer })
   session.clicks += 1
@@ -173,13 +174,13 @@ fn record(topping: Topping, time: F64, pointer: Int?, hearing: Hearing) {
 }
 
 // The sound can still be at rest, or a chord, when the picture is already a beat.
-fn timing(hearing: Hearing, time: F64, slices: Slices) -> Press? {
+fn timing_of(hearing: Hearing, time: F64, slices: Slices) -> Timing? {
   claim if result is some(pressed) { 0.001 <= pressed.shaft.speed() <= 10.0 }
 
   pressed = match hearing {
-    :silence => Press(time, motion.shaft, motion.past)
+    :silence => Timing(:page_clock, time, motion.shaft, motion.past)
     :unclear => return none
-    :playing(sound) => try sound.press()
+    :playing(sound) => try sound.timing()
   }
 
   if tempo.zone(pressed.shaft.speed() * F64(slices)) == :beat { pressed } else { none }

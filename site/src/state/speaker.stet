@@ -1,10 +1,10 @@
 // The device that plays the synth. It's a port so that tests can hear what the page asks for.
 import browser
 import sound
-import ../rules/hearing { Hearing, Sound }
-import ../rules/latency { Output }
+import ../rules/clocks { Output }
+import ../rules/sound_heard { Hearing, Sound }
 import ../rules/spindle { Reading }
-import ../rules/synth { Orders, Progress, Synth }
+import ../rules/synth { Orders, Answer, Synth }
 
 const cue_lead_seconds = 0.02
 
@@ -43,7 +43,7 @@ var inbox: Reading? = none
 
 // The speed that the synth was last given. It's none until the synth has started.
 var ordered_speed: F64? = none
-var answers: List<Progress> = []
+var answers: List<Answer> = []
 
 fn has_failed() -> Bool { @is_unavailable }
 
@@ -104,15 +104,15 @@ task run_synth {
 
     was_running = audio.state == :running
     if cue is none { cue = send_cue(audio, node) }
-    progress = await kept.run((edit it) => {
+    answer = await kept.run((edit it) => {
       it.obey(orders)
-      it.progress()
+      it.answer()
     })
 
-    if not was_running or progress.cue != cue { continue }
+    if not was_running or answer.cue != cue { continue }
     if @answers.size == answers_kept { _ = @answers.remove(0) }
-    @answers.push(progress)
-    @inbox = reading(audio, progress)
+    @answers.push(answer)
+    @inbox = reading(audio, answer)
   }
 }
 
@@ -136,7 +136,7 @@ fn output_of(audio: AudioContext) -> Output? {
   Output { audio_seconds: try stamp.context_time, page_ms: try stamp.performance_time }
 }
 
-fn reading(audio: AudioContext, progress: Progress) -> Reading? {
+fn reading(audio: AudioContext, answer: Answer) -> Reading? {
   output = try output_of(audio)
-  Reading { position: progress.position, time: try output.heard_at(progress.seconds) }
+  Reading { position: answer.position, time: try output.heard_at(answer.seconds) }
 }

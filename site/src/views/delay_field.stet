@@ -1,6 +1,6 @@
 // The field in which the player says how late her headphones are.
 import browser
-import ../rules/headphones
+import ../rules/headphone_delay
 import ../state/practice
 
 // What she types then takes its place, wherever in the field she clicked.
@@ -18,7 +18,7 @@ pub view HeadphoneDelay() {
   }
 
   fn submit() {
-    delay = headphones.parse_delay(@typed) else {
+    delay = headphone_delay.parse_delay(@typed) else {
       @is_refused = true
       return
     }
@@ -43,7 +43,9 @@ pub view HeadphoneDelay() {
     />
     <span id="delay-unit">"ms"</span>
     if @is_refused {
-      <p class="refusal" role="alert">"Choose a whole number from 0 to {headphones.most_ms} ms."</p>
+      <p class="refusal" role="alert">
+        "Choose a whole number from 0 to {headphone_delay.most_ms} ms."
+      </p>
     }
   </form>
 }

@@ -1,6 +1,6 @@
 import test_tabs { css, open_tab, role }
-import ../helpers { FakeSpeaker, figures, play, set_delay, set_tempo, steady_press }
-import ../rules/headphones
+import ../helpers { FakeSpeaker, figures, play, set_delay, set_tempo, steady_timing }
+import ../rules/headphone_delay
 import ../rules/score
 import ../rules/taps { Attempt }
 import ../rules/tempo
@@ -52,11 +52,11 @@ test "at the tempo that the help gives, any delay reads as itself, though her ta
     else panic("that tempo can't be typed")
 
   for slices in 1..=16 {
-    for delay in 0..=headphones.most_ms {
+    for delay in 0..=headphone_delay.most_ms {
       var attempt = Attempt(slices)
       for cut, wander in [-score.tolerance_ms, score.tolerance_ms] {
         time = cut * 60_000 / bpm + delay + wander
-        attempt.tap(steady_press(time, tempo.speed_for(bpm, slices)))
+        attempt.tap(steady_timing(time, tempo.speed_for(bpm, slices)))
       }
 
       expect (slices, score.averages(score.marks(attempt))?.lean_ms) == (slices, some(F64(delay)))

@@ -1,8 +1,8 @@
 // What she's hearing as she taps. The picture only eases toward the sound, a frame at a time, so
 // this goes by the synth's own answers.
-import ./headphones { Press }
 import ./spindle { Reading, Spindle }
-import ./synth { Progress }
+import ./synth { Answer }
+import ./timing { Timing }
 import ./trail { Trail }
 
 // Half of the 20 ms that a verdict may be out by. The rest is left for the browser's clocks.
@@ -16,11 +16,11 @@ pub type Hearing = silence | unclear | playing(Sound)
 
 // She hears what was made at this second on the audio clock. The synth answers every order, and the
 // oldest answer is first. It may not yet have answered the last, which was for `ordered_speed`.
-pub data Sound { seconds: F64, answers: List<Progress>, ordered_speed: F64 }
+pub data Sound { seconds: F64, answers: List<Answer>, ordered_speed: F64 }
 
-// A press at this point in the sound, timed on the audio clock. It's none if there's no telling
-// where the spindle was.
-pub fn Sound.press(self) -> Press? {
+// The timing of a tap at this point in the sound. It's none if there's no telling where the spindle
+// was.
+pub fn Sound.timing(self) -> Timing? {
   heard = @answers.filter(it => it.seconds <= @seconds)
   latest = try heard.last()
 
@@ -36,10 +36,10 @@ pub fn Sound.press(self) -> Press? {
     }
   }
 
-  Press(1000.0 * @seconds, shaft_of(latest), past)
+  Timing(:audio_clock, 1000.0 * @seconds, shaft_of(latest), past)
 }
 
-fn shaft_of(answer: Progress) -> Spindle {
+fn shaft_of(answer: Answer) -> Spindle {
   Spindle.passing(
     Reading { position: answer.position, time: 1000.0 * answer.seconds },
     answer.speed,

@@ -5,7 +5,7 @@ fn across_a_change(from: F64, to: F64, delay: Delay) -> (F64, F64) {
   shaft.advance(1000.0)
   past.add(shaft, 1000.0)
   shaft.set_speed(to)
-  (position, speed) = Press(1100.0, shaft, past).before(delay, 4)
+  (position, speed) = Timing(:page_clock, 1100.0, shaft, past).before(delay, 4)
   (cuts.to_turns(position), speed)
 }
 

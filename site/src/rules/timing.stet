@@ -1,20 +1,24 @@
-// Allows for headphones that bring the sound later than the browser knows.
+// When a tap was made, and where the spindle was as she heard the click that it answers.
 import ./cuts { Slices }
+import ./headphone_delay { Delay }
 import ./spindle { Spindle }
 import ./tempo
 import ./trail { Trail }
 
-pub const most_ms = 500
+// A tap is timed on the audio clock while there are clicks to hear, and on the page's in silence.
+pub type Timebase = page_clock | audio_clock
 
-// In milliseconds.
-pub type Delay = Int where 0 <= it <= most_ms
+// All that's needed to place a tap under any delay. `time` and the times in `shaft` and `past` are
+// milliseconds on `timebase`, so they can't be compared with those of another tap.
+pub type Timing {
+  pub readonly timebase: Timebase,
+  time: F64,
+  pub readonly shaft: Spindle,
+  past: Trail,
+}
 
-pub fn parse_delay(text: Str) -> Delay? { Delay.of(try text.trim().to_int()) }
-
-// A press of a key or a plate, with all that's needed to time it under any delay.
-pub type Press { pub readonly time: F64, pub readonly shaft: Spindle, past: Trail }
-
-pub fn Press.new(time: F64, shaft: Spindle, past: Trail) -> Press {
+pub fn Timing.new(timebase: Timebase, time: F64, shaft: Spindle, past: Trail) -> Timing {
+  claim result.timebase == timebase
   claim identical(result.time, time) and identical(result.shaft, shaft)
 
   // It keeps enough of the trail for any delay, on a page that stays open for three years.
@@ -25,11 +29,11 @@ pub fn Press.new(time: F64, shaft: Spindle, past: Trail) -> Press {
     }
   }
 
-  Press { time, shaft, past: past.since(time - F64(most_ms)) }
+  Timing { timebase, time, shaft, past: past.since(time - F64(headphone_delay.most_ms)) }
 }
 
-// The spindle's position and speed, this long before the press.
-pub fn Press.before(self, delay: Delay, slices: Slices) -> (Int, F64) {
+// The spindle's position and speed, this long before the tap.
+pub fn Timing.before(self, delay: Delay, slices: Slices) -> (Int, F64) {
   // It counts as made that much earlier, even if the speed has changed since.
   spec earlier = @time - F64(delay)
   spec was = @past.shaft_at(earlier, @shaft)
@@ -43,7 +47,7 @@ pub fn Press.before(self, delay: Delay, slices: Slices) -> (Int, F64) {
   time = @time - F64(delay)
   then = @past.shaft_at(time, @shaft)
 
-  // At rest or in a chord there's no beat to measure by, so the press's own is carried back.
+  // At rest or in a chord there's no beat to measure by, so the tap's own is carried back.
   shaft = if tempo.zone(then.speed() * F64(slices)) == :beat { then } else { @shaft }
   (shaft.position_at(time), shaft.speed())
 }

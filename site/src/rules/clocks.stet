@@ -1,4 +1,5 @@
-// The synth runs ahead of the ear. This works out when what it has reached will be heard.
+// Converts between the audio clock and the page's, allowing for the time that the browser knows the
+// sound takes to reach her.
 
 // The sound that was made at `audio_seconds` on the audio clock is heard at `page_ms` on the
 // page's.

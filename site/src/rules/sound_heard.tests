@@ -1,20 +1,16 @@
 import ./cuts
+import ./headphone_delay { Delay }
 import ./synth { Orders, Synth }
 import ./tempo
 
-fn answer(seconds: F64, turns: F64, speed: F64) -> Progress {
-  Progress { position: cuts.to_ticks(turns), seconds, speed, cue: 1.0 }
+fn answer(seconds: F64, turns: F64, speed: F64) -> Answer {
+  Answer { position: cuts.to_ticks(turns), seconds, speed, cue: 1.0 }
 }
 
 // How many turns along a press at this second is placed, if it can be.
-fn place(
-  seconds: F64,
-  answers: [Progress],
-  ordered_speed: F64,
-  delay: headphones.Delay = 0,
-) -> F64? {
-  press = try Sound { seconds, answers, ordered_speed }.press()
-  cuts.to_turns(press.before(delay, 1).0).round_to(6)
+fn place(seconds: F64, answers: [Answer], ordered_speed: F64, delay: Delay = 0) -> F64? {
+  timing = try Sound { seconds, answers, ordered_speed }.timing()
+  cuts.to_turns(timing.before(delay, 1).0).round_to(6)
 }
 
 test "a press is placed by the speed that she's hearing, and not by one that's on its way" {
@@ -47,7 +43,7 @@ test "whenever the synth obeys an order that it hasn't answered, a press that's 
 ) {
   orders = Orders { speed: F64(to) / 60.0, parts: [] }
   var synth = Synth(8000.0, 0, F64(from) / 60.0)
-  answers = [synth.progress()]
+  answers = [synth.answer()]
 
   // That answer is about the sound from 15 ms on.
   for ms in 0..15 + pressed_at {
