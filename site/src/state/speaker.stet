@@ -1,6 +1,7 @@
 // The device that plays the synth. It's a port so that tests can hear what the page asks for.
 import browser
 import sound
+import worker { Kept }
 import ../rules/clocks { Output }
 import ../rules/sound_heard { Hearing, Sound }
 import ../rules/spindle { Reading }
@@ -77,43 +78,53 @@ task run_synth {
   run while @context is not none
 
   audio = @context else return
-  rate = audio.sample_rate
-  var (node, kept) = await sound.keep(
-    audio,
-    () => Synth(rate, 0, 0.0),
-    Synth.fill,
-    channels: 2,
-  ) else {
+  var (node, kept) = await start_synth(audio) else {
     @is_unavailable = true
     return
   }
 
-  node.connect(audio.destination)
-  var was_running = false
+  var is_running = false
   var cue: F64? = none
   loop {
     await until @outbox is not none
     (orders, position) = @outbox.take() else continue
     @ordered_speed = orders.speed
-
-    // The synth stands still while the browser holds the sound back, so it has to catch up.
-    if not was_running {
-      @answers = []
-      await kept.run((edit it) => it.jump_to(position, orders))
-    }
-
-    was_running = audio.state == :running
+    if not is_running { await catch_up(edit kept, orders, position) }
+    is_running = audio.state == :running
     if cue is none { cue = send_cue(audio, node) }
-    answer = await kept.run((edit it) => {
-      it.obey(orders)
-      it.answer()
-    })
+    answer = await give_orders(edit kept, orders)
 
-    if not was_running or answer.cue != cue { continue }
-    if @answers.size == answers_kept { _ = @answers.remove(0) }
-    @answers.push(answer)
-    @inbox = reading(audio, answer)
+    // An answer's time is true only while the sound runs, and once the cue has reached the synth.
+    if is_running and answer.cue == cue { keep_answer(audio, answer) }
   }
+}
+
+fn start_synth(audio: AudioContext) -> (AudioNode, Kept<Synth>)? {
+  rate = audio.sample_rate
+  (node, kept) = try await sound.keep(audio, () => Synth(rate, 0, 0.0), Synth.fill, channels: 2)
+  node.connect(audio.destination)
+  (node, kept)
+}
+
+// The synth stands still while the browser holds the sound back, and the picture turns on. Its
+// earlier answers then no longer lead up to where it is.
+fn catch_up(edit kept: Kept<Synth>, orders: Orders, position: Int) {
+  @answers = []
+  await kept.run((edit it) => it.jump_to(position, orders))
+}
+
+fn give_orders(edit kept: Kept<Synth>, orders: Orders) -> Answer {
+  await kept.run((edit it) => {
+    it.obey(orders)
+    it.answer()
+  })
+}
+
+// Taps are timed by the answers, and the picture follows the latest.
+fn keep_answer(audio: AudioContext, answer: Answer) {
+  if @answers.size == answers_kept { _ = @answers.remove(0) }
+  @answers.push(answer)
+  @inbox = reading(audio, answer)
 }
 
 // Tells the synth the time through its input, which a busy page can't hold up as it can a message.
