@@ -22,8 +22,8 @@ with Speaker = WebAudio {}
 // Nothing can go around the functions whose claims say when a drum clicks and how a tap is timed.
 claim never uses drum.Ring.strike except [drum.Drum.click]
 claim never uses drum.Drum.click except [synth.Synth.fill, synth.Synth.obey]
-claim never uses taps.Attempt.tap except [practice.record, taps.replay]
-claim never uses practice.record except [practice.tap]
+claim never uses taps.Attempt.add except [practice.save_tap_if_beat, taps.replay]
+claim never uses practice.save_tap_if_beat except [practice.tap]
 claim never uses taps.Attempt.set_delay except [practice.set_delay]
 claim never uses taps.Attempt.take_back except [practice.take_back]
 

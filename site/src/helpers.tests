@@ -29,7 +29,7 @@ pub fn steady_timing(time_ms: Int, speed: F64) -> Timing {
 // Taps at these times, on a spindle that turns at whatever speed passes a cut every 500 ms.
 pub fn tapped_at(times_ms: [Int], slices: Slices = 4) -> Attempt {
   var attempt = Attempt(slices)
-  for time in times_ms { attempt.tap(steady_timing(time, 2.0 / F64(slices))) }
+  for time in times_ms { attempt.add(steady_timing(time, 2.0 / F64(slices))) }
 
   attempt
 }

@@ -25,8 +25,9 @@ pub fn clean_turns(attempt: Attempt, first: Int, current: Int) -> Int {
 fn is_clean(turn: Int, attempt: Attempt) -> Bool {
   claim result == was_clean(turn, attempt)
 
+  judged = attempt.judgments()
   for cut in turn * attempt.slices..(turn + 1) * attempt.slices {
-    here = attempt.taps.filter(tap => tap.cut == cut)
+    here = judged.filter(tap => tap.cut == cut)
     if here.is_empty() or here.any(tap => score.mark_of(tap).verdict != :on_time) { return false }
   }
 
@@ -36,8 +37,8 @@ fn is_clean(turn: Int, attempt: Attempt) -> Bool {
 // The cut on its starting line, and each one before the next, has an on-time tap and no extra one.
 pub spec fn was_clean(turn: Int, attempt: Attempt) -> Bool {
   every cut in turn * attempt.slices..(turn + 1) * attempt.slices {
-    (any tap in attempt.taps { tap.cut == cut and -40 <= tap.error_ms <= 40 })
-      and every tap in attempt.taps { tap.cut != cut or tap.is_credited }
+    (any tap in attempt.judgments() { tap.cut == cut and -40 <= tap.error_ms <= 40 })
+      and every tap in attempt.judgments() { tap.cut != cut or tap.is_credited }
   }
 }
 

@@ -1,4 +1,8 @@
-import ../helpers { tapped_at }
+import ../helpers { steady_timing, tapped_at }
+
+// Times are multiples of 20 ms, so that they often fall on a cut, a tie or the edge of "on time".
+// The longest gaps are rests.
+type Gap = Int where -5 <= it <= 140
 
 test "each tap is judged by how many milliseconds it is from its cut" {
   found = marks(tapped_at([40, 541, 960, 1459, 1542, 2500]))
@@ -24,6 +28,25 @@ test "a gap of any length is either missed or a rest, on any pancake" {
   }
 }
 
+test "no cut is missed between the taps on each side of one that couldn't be judged" (
+  steps: List<(Gap, Bool)>,
+) {
+  var attempt = Attempt(4), times = List<Int>(), excused = Set<Int>()
+  for i, (_, is_judged) in steps {
+    time = 20 * steps[..i + 1].sum(it => it.0)
+    attempt.add(if is_judged { steady_timing(time, 0.5) } else { none })
+    if not is_judged { continue }
+    if times.last() is some(earlier) and not steps[i - 1].1 {
+      for cut in (earlier + 250).floor_div(500)..(time + 250).floor_div(500) { excused.add(cut) }
+    }
+
+    times.push(time)
+  }
+
+  expect marks(attempt)
+    == marks(tapped_at(times)).filter(it => it.verdict != :missed or not excused.has(it.cut))
+}
+
 test "only the last four turns are shown" {
   found = marks(tapped_at(List.filled_by(30, i => i * 500)))
   expect found.map(mark => mark.cut) == List.filled_by(16, i => 14 + i)
@@ -46,10 +69,6 @@ test "a tap that loses its credit leaves the streak, and Best too" {
   expect streak(tapped_at([0, 500, 970])) == Streak { current: 3, best: 3 }
   expect streak(tapped_at([0, 500, 970, 1000])) == Streak { current: 1, best: 2 }
 }
-
-// Times are multiples of 20 ms, so that they often fall on a cut, a tie or the edge of "on time".
-// The longest gaps are rests.
-type Gap = Int where -5 <= it <= 140
 
 test "the marks and the streak agree with a plain tally in milliseconds" (gaps: List<Gap>) {
   times = List.filled_by(gaps.size, i => 20 * gaps[..i + 1].sum())

@@ -12,8 +12,8 @@ const pans = [0.36, 0.62, 0.48, 0.7, 0.3]
 // The page sends a speed once a frame. Gliding to it hides the steps.
 const glide_seconds = 0.015
 
-// `taps` counts up, so orders that are sent twice don't sound a tap twice.
-pub data Part { slices: Slices = 1, is_held: Bool = false, taps: Int = 0 }
+// `taps_made` counts up, so orders that are sent twice don't sound a tap twice.
+pub data Part { slices: Slices = 1, is_held: Bool = false, taps_made: Int = 0 }
 
 // What the page wants to hear. `speed` is in turns a second, and there's a part for each voice.
 pub data Orders { speed: F64, parts: List<Part>, is_muted: Bool = false }
@@ -61,14 +61,15 @@ pub fn Synth.obey(edit self, orders: Orders) {
 
   // Only a new tap makes a click. Wiping the plate, which lowers the count, doesn't.
   claim every i, was in old @voices {
-    @voices[i].drum.clicks - was.drum.clicks == (@voices[i].part.taps - was.part.taps).clamp(0, 1)
+    @voices[i].drum.clicks - was.drum.clicks
+      == (@voices[i].part.taps_made - was.part.taps_made).clamp(0, 1)
   }
 
   @wanted_speed = orders.speed
   @is_muted = orders.is_muted
   for i, edit voice in @voices {
     part = orders.parts.get(i) else Part {}
-    if part.taps > voice.part.taps { voice.drum.click(0.0) }
+    if part.taps_made > voice.part.taps_made { voice.drum.click(0.0) }
     voice.part = part
   }
 }

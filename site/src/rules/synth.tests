@@ -103,7 +103,7 @@ test "unmuting brings back the next cut" {
 
 test "a tap sounds once, however often its orders are sent" {
   var synth = Synth(rate, 0, 0.5)
-  tapped = Orders { speed: 0.5, parts: [Part { slices: 4, taps: 1 }] }
+  tapped = Orders { speed: 0.5, parts: [Part { slices: 4, taps_made: 1 }] }
   _ = listen(edit synth, held([], 0.5), 100)
   expect onsets(listen(edit synth, tapped, 300)) == [0]
   expect onsets(listen(edit synth, tapped, 300)) == []
@@ -118,7 +118,7 @@ test "five forks are loud enough at any speed, and never clip" {
 
 test "a synth that joins late plays the next cut, and no tap from before" {
   var synth = Synth(rate, 0, 0.0)
-  orders = Orders { speed: 0.5, parts: [Part { slices: 4, is_held: true, taps: 3 }] }
+  orders = Orders { speed: 0.5, parts: [Part { slices: 4, is_held: true, taps_made: 3 }] }
   synth.jump_to(cuts.to_ticks(9.1), orders)
   expect onsets(listen(edit synth, orders, 500)) == [300]
 }
@@ -126,8 +126,8 @@ test "a synth that joins late plays the next cut, and no tap from before" {
 test "wiping the plate makes no sound, and the next tap does" {
   var synth = Synth(rate, 0, 0.5)
   var heard = List<List<Int>>()
-  for taps in [1, 2, 0, 1] {
-    orders = Orders { speed: 0.5, parts: [Part { slices: 4, taps }] }
+  for taps_made in [1, 2, 0, 1] {
+    orders = Orders { speed: 0.5, parts: [Part { slices: 4, taps_made }] }
     heard.push(onsets(listen(edit synth, orders, 300)))
   }
 

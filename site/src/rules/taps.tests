@@ -5,9 +5,9 @@ import ./trail { Trail }
 // Taps at these hundredths of a turn, and gives each tap's cut and whether it was credited.
 fn matches(slices: Slices, hundredths: [Int]) -> List<(Int, Bool)> {
   var attempt = Attempt(slices)
-  for at in hundredths { attempt.tap(steady_timing(20 * at, 0.5)) }
+  for at in hundredths { attempt.add(steady_timing(20 * at, 0.5)) }
 
-  attempt.taps.map(tap => (tap.cut, tap.is_credited))
+  attempt.judgments().map(tap => (tap.cut, tap.is_credited))
 }
 
 test "a tap just before the starting line belongs to the next turn" {
@@ -20,18 +20,20 @@ test "a closer tap takes the credit, and a farther one earns nothing and leaves 
 
 test "which tap is closer to a cut goes by milliseconds, at each tap's own speed" {
   var attempt = Attempt(4)
-  attempt.tap(steady_timing(2400, 0.1))
-  attempt.tap(steady_timing(270, 1.0))
-  expect attempt.taps.map(tap => (tap.error_ms, tap.is_credited)) == [(-100, false), (20, true)]
+  attempt.add(steady_timing(2400, 0.1))
+  attempt.add(steady_timing(270, 1.0))
+  expect attempt.judgments().map(tap => (tap.error_ms, tap.is_credited))
+    == [(-100, false), (20, true)]
 }
 
 test "errors that round to the same millisecond are a tie" {
   var attempt = Attempt(4)
   for time in [399.6, 599.6] {
-    attempt.tap(Timing(:page_clock, time, Spindle(0.5), Trail()))
+    attempt.add(Timing(:page_clock, time, Spindle(0.5), Trail()))
   }
 
-  expect attempt.taps.map(tap => (tap.error_ms, tap.is_credited)) == [(-100, true), (100, false)]
+  expect attempt.judgments().map(tap => (tap.error_ms, tap.is_credited))
+    == [(-100, true), (100, false)]
 }
 
 test "a cut can earn credit again on the next turn" {
@@ -58,22 +60,22 @@ test "taps in any order match a search of all the cuts" (slices: Slices, places:
 
 test "a new delay can move a tap to another cut, and a cut's credit to another tap" {
   var attempt = Attempt(4)
-  for time in [520, 690, 1300] { attempt.tap(steady_timing(time, 0.5)) }
+  for time in [520, 690, 1300] { attempt.add(steady_timing(time, 0.5)) }
 
-  expect attempt.taps.map(tap => (tap.cut, tap.error_ms, tap.is_credited))
+  expect attempt.judgments().map(tap => (tap.cut, tap.error_ms, tap.is_credited))
     == [(1, 20, true), (1, 190, false), (3, -200, true)]
   attempt.set_delay(200)
-  expect attempt.taps.map(tap => (tap.cut, tap.error_ms, tap.is_credited))
+  expect attempt.judgments().map(tap => (tap.cut, tap.error_ms, tap.is_credited))
     == [(1, -180, false), (1, -10, true), (2, 100, true)]
 }
 
-test "after any delays, the taps are those of presses made earlier by the last one" (
+test "after any delays, the taps are judged as if they were made earlier by the last one" (
   slices: Slices,
   steps: List<(u16, Delay?)>,
 ) {
   var attempt = Attempt(slices), last_delay = 0
   for (time, new_delay) in steps {
-    attempt.tap(steady_timing(time, 0.25))
+    attempt.add(steady_timing(time, 0.25))
     if new_delay is some(delay) {
       attempt.set_delay(delay)
       last_delay = delay
@@ -81,7 +83,24 @@ test "after any delays, the taps are those of presses made earlier by the last o
   }
 
   var earlier = Attempt(slices)
-  for (time, _) in steps { earlier.tap(steady_timing(Int(time) - last_delay, 0.25)) }
+  for (time, _) in steps { earlier.add(steady_timing(Int(time) - last_delay, 0.25)) }
 
-  expect attempt.taps == earlier.taps
+  expect attempt.judgments() == earlier.judgments()
+}
+
+test "a tap that's taken back leaves the others as if it hadn't been made" (
+  times: List<u16?>,
+  pick: u8,
+) {
+  if times.is_empty() { return }
+  index = Int(pick) % times.size
+  var attempt = Attempt(4), twin = Attempt(4)
+  for pointer, time in times {
+    made = time.map(it => steady_timing(it, 0.1))
+    attempt.add(made, pointer: pointer)
+    if pointer != index { twin.add(made, pointer: pointer) }
+  }
+
+  attempt.take_back(index)
+  expect attempt == twin
 }

@@ -21,7 +21,7 @@ data Model { places: List<Place>, keys_down: Set<Int> = Set(), mine: List<Int> =
 fn Model.part(self, at: Int) -> Part {
   place = @places[at]
   slices = Slices.of(place.slices) else return Part {}
-  Part { slices, is_held: place.is_pinned or place.is_gripped, taps: place.taps }
+  Part { slices, is_held: place.is_pinned or place.is_gripped, taps_made: place.taps }
 }
 
 fn Model.work_key(edit self, tab: BrowserTab, at: Int) {
@@ -107,7 +107,7 @@ test "the speaker is asked for just the forks that are down, and the taps that a
     expect last_orders().parts == parts
 
     // No time passes here, so a fork that has tapped is still drawn down.
-    drawn = List.filled_by(5, at => at).filter(at => parts[at].is_held or parts[at].taps > 0)
+    drawn = List.filled_by(5, at => at).filter(at => parts[at].is_held or parts[at].taps_made > 0)
     expect forks_down(tab).lower_ascii() == drawn.map(at => letters[at]).join("")
   }
 }

@@ -61,7 +61,7 @@ pub fn hold(event: KeyEvent, topping: Topping) {
   if event.repeat { return }
   forks.note_key(event.code, topping)
   if plates.find(topping) is not none {
-    practice.press(:keyboard(event.code), topping, event.time_stamp)
+    practice.tap_or_hold(:keyboard(event.code), topping, event.time_stamp)
   }
 }
 

@@ -19,7 +19,11 @@ live orders = Orders {
 
 fn part_for(topping: Topping) -> Part {
   cake = plates.find(topping) else return Part {}
-  Part { slices: cake.slices, is_held: forks.is_down(topping), taps: practice.clicks(topping) }
+  Part {
+    slices: cake.slices,
+    is_held: forks.is_down(topping),
+    taps_made: practice.taps_made(topping),
+  }
 }
 
 pub fn toggle_mute() { @is_muted = not @is_muted }

@@ -73,7 +73,7 @@ test "a tap that can't be judged sounds and says so, and its cut isn't missed" {
   play(tab, [(1000, "s")], until: 1100)
   expect figures(tab, "strawberry") == ["Can’t judge that tap", "On time 1", "Streak: 1. Best: 1."]
   expect tab.has_text(css(".advice"), "can’t tell what you were hearing")
-  expect last_orders().parts[1].taps == 2
+  expect last_orders().parts[1].taps_made == 2
   play(tab, [(1500, "s")], until: 1600)
   expect figures(tab, "strawberry") == ["On time", "On time 2", "Streak: 1. Best: 1."]
 

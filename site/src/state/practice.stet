@@ -18,16 +18,11 @@ pub const most_parts = 2
 // How long the fork is drawn down for after a tap.
 const jab_ms = 90.0
 
-// One of her taps, which is in the attempt if it could be judged. It keeps the pointer that made it
-// for as long as that's down and may yet scroll.
-pub data Stroke { is_judged: Bool, pointer: Int? }
-
 pub data Session {
   key topping: Topping,
   attempt: Attempt,
-  strokes: List<Stroke> = [],
-  // The speaker clicks as this rises, so it still counts a press that has been taken back.
-  clicks: Int = 0,
+  // The synth sounds a tap as this rises, so it still counts one that has been taken back.
+  taps_made: Int = 0,
   tapped_at: F64? = none,
 }
 
@@ -35,10 +30,6 @@ pub data Session {
 pub var sessions: List<Session> = []
 
 tested claim @sessions.size <= most_parts
-
-tested claim every session in @sessions {
-  session.strokes.count(it => it.is_judged) == session.attempt.presses.size
-}
 
 // How late her headphones are. It outlasts her parts.
 pub var delay: Delay = 0
@@ -48,18 +39,7 @@ tested claim every session in @sessions { session.attempt.delay == @delay }
 // Her parts in the order of their pancakes and keys, so that her left hand's is on the left.
 pub live left_to_right = Topping.all.filter(it => is_mine(it))
 
-live marks_by_place = @sessions.map(it => it.marks())
-
-fn Session.marks(self) -> List<Mark> {
-  var gaps = List<Int>()
-  for index, stroke in @strokes {
-    if not stroke.is_judged { gaps.push(index - gaps.size) }
-  }
-
-  score.excuse(score.marks(@attempt), @attempt, gaps)
-}
-
-pub fn Session.is_last_tap_unjudged(self) -> Bool { @strokes.last()?.is_judged == false }
+live marks_by_place = @sessions.map(it => score.marks(it.attempt))
 
 pub fn Session.zone(self) -> Zone { tempo.zone(motion.rate(@attempt.slices)) }
 
@@ -75,8 +55,8 @@ pub fn marks(topping: Topping) -> List<Mark> {
   if place_of(topping) is some(place) { @marks_by_place[place] } else { [] }
 }
 
-pub fn clicks(topping: Topping) -> Int {
-  if place_of(topping) is some(place) { @sessions[place].clicks } else { 0 }
+pub fn taps_made(topping: Topping) -> Int {
+  if place_of(topping) is some(place) { @sessions[place].taps_made } else { 0 }
 }
 
 pub fn is_jabbing(topping: Topping) -> Bool {
@@ -102,15 +82,14 @@ pub fn end(topping: Topping) {
 }
 
 pub fn set_delay(new_delay: Delay) {
-  // Each part keeps its presses, and the count that the speaker clicks by.
+  // Each part keeps its taps, and the count that the synth sounds them by.
   claim @delay == new_delay and @sessions.size == old @sessions.size
   claim every i, was in old @sessions {
     now = @sessions[i]
     now.topping == was.topping
       and now.attempt.slices == was.attempt.slices
-      and identical(now.attempt.presses, was.attempt.presses)
-      and now.attempt.taps.size == was.attempt.taps.size
-      and now.clicks == was.clicks
+      and taps.are_same_taps(now.attempt.taps, was.attempt.taps)
+      and now.taps_made == was.taps_made
       and (now.attempt.delay == new_delay or new_delay == old @delay)
   }
 
@@ -124,28 +103,33 @@ pub fn set_delay(new_delay: Delay) {
 }
 
 // Pressing the player's own fork is a tap, as long as its part is slow enough to be a beat.
-pub fn press(grip: forks.Grip, topping: Topping, time: F64) {
+pub fn tap_or_hold(grip: forks.Grip, topping: Topping, time: F64) {
   if not can_tap(topping) { return forks.press(grip, topping) }
   tap(topping, time, pointer: if grip is :pointer(id) { id } else { none })
 }
 
 pub fn tap(topping: Topping, time: F64, pointer: Int? = none) {
-  record(topping, time, pointer, playback.hear(time))
+  save_tap_if_beat(topping, time, pointer, playback.hear(time))
 }
 
-fn record(topping: Topping, time: F64, pointer: Int?, hearing: Hearing) {
+// This is given what she was hearing, so that its claims can speak of that.
+fn save_tap_if_beat(topping: Topping, time: F64, pointer: Int?, hearing: Hearing) {
   // A tap is judged by what she heard. It goes by the picture only in silence, and then with that
   // very time, and with how the spindle was turning up to then.
-  claim before Attempt.tap(_, pressed) {
-    match hearing {
-      :playing(sound) => identical(some(pressed), sound.timing())
-      :silence => identical(pressed, Timing(:page_clock, time, old motion.shaft, old motion.past))
-      :unclear => false
+  claim before Attempt.add(_, saved, _) {
+    if saved is some(timed) {
+      match hearing {
+        :playing(sound) => identical(saved, sound.timing())
+        :silence => identical(timed, Timing(:page_clock, time, old motion.shaft, old motion.past))
+        :unclear => false
+      }
     }
   }
 
-  // Every tap is at a speed for which Attempt.tap is proved to give the right error.
-  claim before Attempt.tap(_, pressed) { 0.001 <= pressed.shaft.speed() <= 10.0 }
+  // Every judged tap is at a speed for which Attempt.add is proved to give the right error.
+  claim before Attempt.add(_, saved, _) {
+    if saved is some(timed) { 0.001 <= timed.shaft.speed() <= 10.0 }
+  }
 
   spec is_a_beat = any part in old @sessions {
     part.topping == topping and tempo.zone(old motion.speed * F64(part.attempt.slices)) == :beat
@@ -157,8 +141,10 @@ fn record(topping: Topping, time: F64, pointer: Int?, hearing: Hearing) {
       part.topping != topping or tempo.zone(heard.shaft.speed() * F64(part.attempt.slices)) == :beat
     }
 
-  claim Attempt.tap.calls.size <= if is_a_beat { 1 } else { 0 }
-  claim if is_a_beat and (hearing is :silence or is_heard_as_a_beat) { Attempt.tap.calls.size == 1 }
+  claim Attempt.add.calls.size == if is_a_beat { 1 } else { 0 }
+  claim before Attempt.add(_, saved, _) {
+    if hearing is :silence or is_heard_as_a_beat { saved is not none }
+  }
 
   // Her other part is left just as it was. Its marks, tally and streak come from nothing else.
   claim @sessions.size == old @sessions.size
@@ -166,30 +152,29 @@ fn record(topping: Topping, time: F64, pointer: Int?, hearing: Hearing) {
 
   place = @sessions.find_where(it => it.topping == topping and it.zone() == :beat) else return
   edit session = @sessions[place]
-  timed = timing_of(hearing, time, session.attempt.slices)
-  if timed is some(pressed) { session.attempt.tap(pressed) }
-  session.strokes.push(Stroke { is_judged: timed is not none, pointer })
-  session.clicks += 1
+  session.attempt.add(timing_as_heard(hearing, time, session.attempt.slices), pointer: pointer)
+  session.taps_made += 1
   session.tapped_at = time
 }
 
-// The sound can still be at rest, or a chord, when the picture is already a beat.
-fn timing_of(hearing: Hearing, time: F64, slices: Slices) -> Timing? {
-  claim if result is some(pressed) { 0.001 <= pressed.shaft.speed() <= 10.0 }
+// It's none if the tap can't be judged.
+fn timing_as_heard(hearing: Hearing, time: F64, slices: Slices) -> Timing? {
+  claim if result is some(timed) { 0.001 <= timed.shaft.speed() <= 10.0 }
 
-  pressed = match hearing {
+  timed = match hearing {
     :silence => Timing(:page_clock, time, motion.shaft, motion.past)
     :unclear => return none
     :playing(sound) => try sound.timing()
   }
 
-  if tempo.zone(pressed.shaft.speed() * F64(slices)) == :beat { pressed } else { none }
+  // The sound can still be at rest, or a chord, when the picture is already a beat.
+  if tempo.zone(timed.shaft.speed() * F64(slices)) == :beat { timed } else { none }
 }
 
-// Which part this pointer has tapped and is still down on, and which of its strokes that was.
-fn find_stroke(pointer: Int) -> (Int, Int)? {
+// Which part this pointer has tapped and is still down on, and which of its taps that was.
+fn find_tap(pointer: Int) -> (Int, Int)? {
   for place, session in @sessions {
-    if session.strokes.find_where(it => it.pointer == pointer) is some(index) {
+    if session.attempt.taps.find_where(it => it.pointer == pointer) is some(index) {
       return (place, index)
     }
   }
@@ -197,17 +182,13 @@ fn find_stroke(pointer: Int) -> (Int, Int)? {
   none
 }
 
-// Once its pointer has lifted, a tap is there to stay.
 pub fn lift(pointer: Int) {
-  (place, index) = find_stroke(pointer) else return
-  @sessions[place].strokes[index].pointer = none
+  (place, index) = find_tap(pointer) else return
+  @sessions[place].attempt.lift(index)
 }
 
 // A tap has to sound as the finger lands, and only later does the browser say that it's a scroll.
 pub fn take_back(pointer: Int) {
-  (place, index) = find_stroke(pointer) else return
-  edit session = @sessions[place]
-  if session.strokes.remove(index).is_judged {
-    session.attempt.take_back(session.strokes[..index].count(it => it.is_judged))
-  }
+  (place, index) = find_tap(pointer) else return
+  @sessions[place].attempt.take_back(index)
 }

@@ -14,7 +14,7 @@ test "the other parts play on, and the player's sounds only when she taps" {
   tab = open_with_parts(["Strawberry"])
   tab.key_down("s")
   tab.key_repeat("s")
-  expect sounding() == [3] and last_orders().parts.map(part => part.taps) == [0, 1, 0, 0, 0]
+  expect sounding() == [3] and last_orders().parts.map(part => part.taps_made) == [0, 1, 0, 0, 0]
   tab.key_up("s")
   tab.click("Hand it back")
   expect sounding() == [3, 4] and tab.count(css(".mark")) == 0

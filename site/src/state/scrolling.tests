@@ -48,7 +48,7 @@ test "a tap that slides a little sounds and counts as it lands, and a scroll is 
   touch_strawberry(tab, [500, 1000])
   wait(500ms)
   land(tab, "#dish-strawberry")
-  expect last_orders().parts[1].taps == 3
+  expect last_orders().parts[1].taps_made == 3
   tab.finger_move(css("#dish-strawberry"), 90.0, 115.0)
   wait(150ms)
   tab.finger_up()
@@ -141,9 +141,9 @@ test "a scroll gives back the credit that it took, and the next tap still sounds
   wait(100ms)
   scroll_from(tab, "#dish-strawberry")
   expect figures(tab, "strawberry") == ["100 ms early", "Early 1", "Streak: 0. Best: 0."]
-  clicks = last_orders().parts[1].taps
+  clicks = last_orders().parts[1].taps_made
   touch_strawberry(tab, [1000])
-  expect (clicks, last_orders().parts[1].taps) == (2, 3)
+  expect (clicks, last_orders().parts[1].taps_made) == (2, 3)
 }
 
 test "a scroll takes back no other tap, even if the plate was wiped under the finger" {

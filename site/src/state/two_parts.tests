@@ -86,7 +86,7 @@ test "two keys or two fingers at the same instant both count, and both sound" {
     }
   }
 
-  expect last_orders().parts.map(part => part.taps) == [1, 1, 0, 0, 0]
+  expect last_orders().parts.map(part => part.taps_made) == [1, 1, 0, 0, 0]
   expect tab.texts(css(".report h2")) == ["On time", "On time"]
 }
 

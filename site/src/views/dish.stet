@@ -25,7 +25,7 @@ pub view Dish(cake: Pancake) {
     aria-pressed={@is_down}
     on.pointerdown={
       if event.button == 0 {
-        practice.press(:pointer(event.id), cake.topping, event.time_stamp)
+        practice.tap_or_hold(:pointer(event.id), cake.topping, event.time_stamp)
       }
     }
     on.pointermove={}

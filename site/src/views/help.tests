@@ -56,7 +56,7 @@ test "at the tempo that the help gives, any delay reads as itself, though her ta
       var attempt = Attempt(slices)
       for cut, wander in [-score.tolerance_ms, score.tolerance_ms] {
         time = cut * 60_000 / bpm + delay + wander
-        attempt.tap(steady_timing(time, tempo.speed_for(bpm, slices)))
+        attempt.add(steady_timing(time, tempo.speed_for(bpm, slices)))
       }
 
       expect (slices, score.averages(score.marks(attempt))?.lean_ms) == (slices, some(F64(delay)))

@@ -83,9 +83,8 @@ view Tally(marks: [Mark]) {
 pub fn headline(session: Session) -> Text {
   if session.zone() == :still { return "Crank it to carry on" }
   if session.zone() != :beat { return "Too fast to tap" }
-  if session.is_last_tap_unjudged() { return "Can’t judge that tap" }
   tap = session.attempt.taps.last() else return "Your turn"
-  mark = score.mark_of(tap)
+  mark = score.mark_of(tap.judgment else return "Can’t judge that tap")
   match mark.verdict {
     :early => "{-mark.error_ms} ms early"
     :late => "{mark.error_ms} ms late"
@@ -95,7 +94,7 @@ pub fn headline(session: Session) -> Text {
 }
 
 fn advice(session: Session, marks: [Mark]) -> Text {
-  if session.is_last_tap_unjudged() {
+  if session.attempt.taps.last() is some(tap) and tap.judgment is none {
     return "The page can’t tell what you were hearing just then."
   }
 

@@ -87,7 +87,7 @@ test "a stray tap doesn't rob the accurate one" {
   for time in [500, 800, 1000, 1500] {
     play(tab, taps_on("s", [time]))
     headlines.push(shown_headline(tab))
-    expect last_orders().parts[1].taps == headlines.size
+    expect last_orders().parts[1].taps_made == headlines.size
   }
 
   expect headlines == ["On time", "200 ms early", "On time", "On time"]
@@ -118,7 +118,7 @@ test "a pause to read the plate isn't marked as missed" {
   expect tab.is_visible("Streak: 1. Best: 4.")
 
   // The speaker clicks as this count rises, so a rest mustn't reset it.
-  expect last_orders().parts[1].taps == 5
+  expect last_orders().parts[1].taps_made == 5
 }
 
 test "a rest is at least a whole turn's cuts, and at least two" {
