@@ -17,10 +17,19 @@ pub live chord_counts: List<Slices> = @chord.map(it => it.slices)
 // How the slowest of them sounds.
 pub live zone = tempo.zone(motion.rate(@chord_counts.min() else 1))
 
+// Pressing the player's own fork is a tap, as long as its part is slow enough to be a beat.
+pub fn tap_or_hold(grip: forks.Grip, topping: Topping, time: F64) {
+  is_tap = practice.can_tap(topping)
+  forks.hold(grip, topping, not is_tap and plates.find(topping) is not none)
+  if is_tap {
+    practice.tap(topping, time, pointer: if grip is :pointer(id) { id } else { none })
+  }
+}
+
 // A chord gives way to a chord on the same bottom note, so that the two can be compared.
 pub fn serve(counts: [Slices]) {
   speed = if @zone == :pitch { tempo.chord_speed(counts) } else { tempo.beat_speed(counts) }
-  plates.start_over(counts)
+  plates.replace_batch(counts)
   pin_all(true)
   motion.set_speed(speed)
 }

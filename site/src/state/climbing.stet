@@ -29,7 +29,7 @@ pub fn switch(is_wanted: Bool) {
 }
 
 // For when she changes the speed, the delay or one of her parts.
-pub fn start_over() { switch(@is_on and not practice.sessions.is_empty()) }
+pub fn restart_count() { switch(@is_on and not practice.sessions.is_empty()) }
 
 pub fn step_up_if_earned() {
   spec was = (old motion.shaft).speed()

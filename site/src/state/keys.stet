@@ -6,7 +6,6 @@ import ./forks
 import ./motion
 import ./plates
 import ./playback
-import ./practice
 
 const pace_step = 0.05
 
@@ -58,10 +57,8 @@ fn work_fork(event: KeyEvent) {
 }
 
 pub fn hold(event: KeyEvent, topping: Topping) {
-  if event.repeat { return }
-  forks.note_key(event.code, topping)
-  if plates.find(topping) is not none {
-    practice.tap_or_hold(:keyboard(event.code), topping, event.time_stamp)
+  if not event.repeat {
+    band.tap_or_hold(:keyboard(event.code), topping, event.time_stamp)
   }
 }
 

@@ -36,7 +36,7 @@ fn change(how: fn(edit Spindle)) {
   how(edit @shaft)
   if spindle.is_same_speed(@shaft.speed(), before.speed()) { return }
   @past.add(before, @shaft.time)
-  climbing.start_over()
+  climbing.restart_count()
 }
 
 pub fn align(reading: spindle.Reading) { @shaft.align(reading) }
@@ -55,8 +55,8 @@ pub fn set_pace(pace: F64) { change((edit it) => it.set_pace(pace)) }
 pub fn set_speed(wanted_speed: F64) {
   // The speed in force costs her no clean turns, however it was rounded. Any other tempo does.
   spec gap = (wanted_speed - (old @shaft).speed()).abs()
-  claim if wanted_speed >= 0.01 and gap <= 1e-9 { climbing.start_over never called }
-  claim if wanted_speed >= 0.01 and gap >= 2.2e-8 { climbing.start_over.calls.size == 1 }
+  claim if wanted_speed >= 0.01 and gap <= 1e-9 { climbing.restart_count never called }
+  claim if wanted_speed >= 0.01 and gap >= 2.2e-8 { climbing.restart_count.calls.size == 1 }
 
   change((edit it) => it.set_speed(wanted_speed))
 }

@@ -16,11 +16,11 @@ tested claim every session in practice.sessions {
 
 pub fn find(topping: Topping) -> Pancake? { @batch.first_where(it => it.topping == topping) }
 
-pub fn start_over(new_counts: [Slices]) {
+pub fn replace_batch(new_counts: [Slices]) {
   for cake in @batch { practice.end(cake.topping) }
 
   @batch = pancakes.batch_of(new_counts)
-  forks.start_over(@batch.map(it => it.topping))
+  forks.fit_to_batch(@batch.map(it => it.topping))
 }
 
 pub fn add() { pancakes.add_one(edit @batch) }

@@ -8,7 +8,6 @@ import ../rules/taps { Attempt }
 import ../rules/tempo { Zone }
 import ../rules/timing { Timing }
 import ./climbing
-import ./forks
 import ./motion
 import ./playback
 
@@ -73,12 +72,12 @@ pub fn begin(cake: Pancake) {
     @sessions.push(fresh)
   }
 
-  climbing.start_over()
+  climbing.restart_count()
 }
 
 pub fn end(topping: Topping) {
   _ = @sessions.remove(place_of(topping) else return)
-  climbing.start_over()
+  climbing.restart_count()
 }
 
 pub fn set_delay(new_delay: Delay) {
@@ -99,13 +98,7 @@ pub fn set_delay(new_delay: Delay) {
   @delay = new_delay
   for edit session in @sessions { session.attempt.set_delay(new_delay) }
 
-  climbing.start_over()
-}
-
-// Pressing the player's own fork is a tap, as long as its part is slow enough to be a beat.
-pub fn tap_or_hold(grip: forks.Grip, topping: Topping, time: F64) {
-  if not can_tap(topping) { return forks.press(grip, topping) }
-  tap(topping, time, pointer: if grip is :pointer(id) { id } else { none })
+  climbing.restart_count()
 }
 
 pub fn tap(topping: Topping, time: F64, pointer: Int? = none) {

@@ -1,6 +1,7 @@
 // A plate with its pancake and its fork. The whole picture is a button that holds the fork down.
 import math { tau }
 import ../rules/pancakes { Pancake }
+import ../state/band
 import ../state/forks
 import ../state/keys
 import ../state/motion
@@ -25,7 +26,7 @@ pub view Dish(cake: Pancake) {
     aria-pressed={@is_down}
     on.pointerdown={
       if event.button == 0 {
-        practice.tap_or_hold(:pointer(event.id), cake.topping, event.time_stamp)
+        band.tap_or_hold(:pointer(event.id), cake.topping, event.time_stamp)
       }
     }
     on.pointermove={}
