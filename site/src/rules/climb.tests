@@ -1,4 +1,5 @@
 import ../helpers { tapped_at }
+import ./spindle
 
 test "a turn has the cut on its starting line, even if that's tapped early, and not the next one" {
   attempt = tapped_at([960, 1540, 1900], slices: 2)
@@ -29,7 +30,6 @@ test "a speed that's already past 480 bpm is left alone" {
   for speed in [2.0000001, 50.0] { expect faster(speed, 4) == speed }
 }
 
-// The claims on motion.set_speed rely on these two bounds.
 test "after any steps, a typed tempo is within rounding of the speed only if it's just the same" (
   first: (tempo.Bpm, Slices),
   climbs: List<(Slices, u8)>,
@@ -48,6 +48,10 @@ test "after any steps, a typed tempo is within rounding of the speed only if it'
   for slices in 1..=16 {
     shown = tempo.Bpm.of((exact * slices + 360_360) / 720_720) else continue
     gap = (tempo.speed_for(shown, slices) - speed).abs()
-    expect if shown * 720_720 == exact * slices { gap <= 1e-9 } else { gap >= 2.2e-8 }
+    expect if shown * 720_720 == exact * slices {
+      gap <= spindle.most_rounding_gap
+    } else {
+      gap >= spindle.least_tempo_gap
+    }
   }
 }

@@ -28,9 +28,20 @@ pub fn speed_at(pace: F64) -> F64 { (gearing * pace).sinh() / gearing }
 
 pub fn pace_for(speed: F64) -> F64 { (gearing * speed).asinh() / gearing }
 
-// Steps of Climb's, or a trip through the gears, can round a speed by up to about half of this. But
-// whole tempos and steps on any pancakes are 1/720,720 of a turn a minute apart, which is 2.3e-8.
-pub fn is_same_speed(one: F64, other: F64) -> Bool { (one - other).abs() < 2e-8 }
+// These three gaps between speeds go together, in turns a second. The code uses only the middle
+// one. The claims on motion.set_speed use the outer two, which climb.tests checks.
+
+// After any steps of Climb's, a tempo that's typed again is at most this far from the speed.
+pub const most_rounding_gap = 1e-9
+
+// A trip through the gears rounds more, by up to about half of this.
+const same_speed_gap = 2e-8
+
+// Whole tempos and steps on any pancakes are 1/720,720 of a turn a minute apart, which is 2.3e-8.
+// Less their rounding, two that differ are at least this far apart.
+pub const least_tempo_gap = 2.2e-8
+
+pub fn is_same_speed(one: F64, other: F64) -> Bool { (one - other).abs() < same_speed_gap }
 
 // `wound` is how far the hand has turned the crank since the last frame.
 type Drive = coasting | sweeping(to_pace: F64) | by_hand(wound: F64, hand_pace: F64)

@@ -28,6 +28,9 @@ pub fn zone(rate: F64) -> Zone {
   if rate < lowest_pitch { :purr } else { :pitch }
 }
 
+// Whether a pancake can be tapped to, at this speed of the spindle.
+pub fn is_beat(speed: F64, slices: Int) -> Bool { zone(speed * F64(slices)) == :beat }
+
 // How far the clicks have fused, from 0 for a beat to 1 for a pitch.
 pub fn fusion(rate: F64) -> F64 {
   ((rate - fastest_beat) / (lowest_pitch - fastest_beat)).clamp(0.0, 1.0)

@@ -48,6 +48,6 @@ pub fn Timing.before(self, delay: Delay, slices: Slices) -> (Int, F64) {
   then = @past.shaft_at(time, @shaft)
 
   // At rest or in a chord there's no beat to measure by, so the tap's own is carried back.
-  shaft = if tempo.zone(then.speed() * F64(slices)) == :beat { then } else { @shaft }
+  shaft = if tempo.is_beat(then.speed(), slices) { then } else { @shaft }
   (shaft.position_at(time), shaft.speed())
 }

@@ -69,7 +69,7 @@ pub fn take_over(cake: Pancake) {
   if plates.batch.size == 2 and practice.sessions.size == 2 { forks.set_pinned(cake.topping, true) }
 
   // Setting even the same speed ends a sweep.
-  is_playable = practice.sessions.all(it => it.zone() == :beat)
+  is_playable = practice.sessions.all(it => it.is_beat())
   motion.set_speed(if is_playable { motion.speed } else { tempo.beat_speed(plates.counts) })
 }
 

@@ -1,6 +1,7 @@
 // Keeps the spindle turning.
 import ../rules/cuts
 import ../rules/spindle { Spindle }
+import ../rules/tempo
 import ../rules/trail { Trail }
 import ./climbing
 
@@ -29,17 +30,18 @@ task turn {
   }
 }
 
-// A change of speed that the player makes, even by a sweep or the crank, ends her run of clean
+// Everything that touches the spindle comes through here. The trail keeps each step of Climb's, and
+// each change of speed that she makes, even by a sweep or the crank. Only hers end her run of clean
 // turns.
-fn change(how: fn(edit Spindle)) {
+fn change(how: fn(edit Spindle), is_step: Bool = false) {
   before = @shaft
   how(edit @shaft)
-  if spindle.is_same_speed(@shaft.speed(), before.speed()) { return }
-  @past.add(before, @shaft.time)
-  climbing.restart_count()
+  is_her_change = not is_step and not spindle.is_same_speed(@shaft.speed(), before.speed())
+  if is_step or is_her_change { @past.add(before, @shaft.time) }
+  if is_her_change { climbing.restart_count() }
 }
 
-pub fn align(reading: spindle.Reading) { @shaft.align(reading) }
+pub fn align(reading: spindle.Reading) { change((edit it) => it.align(reading)) }
 
 // The turn that was under way this many milliseconds before the last frame.
 pub fn turn_before(ms: Int) -> Int {
@@ -50,32 +52,33 @@ pub fn turn_before(ms: Int) -> Int {
 // In clicks a second.
 pub fn rate(slices: Int) -> F64 { @speed * F64(slices) }
 
+pub fn is_beat(slices: Int) -> Bool { tempo.is_beat(@speed, slices) }
+
 pub fn set_pace(pace: F64) { change((edit it) => it.set_pace(pace)) }
 
 pub fn set_speed(wanted_speed: F64) {
   // The speed in force costs her no clean turns, however it was rounded. Any other tempo does.
   spec gap = (wanted_speed - (old @shaft).speed()).abs()
-  claim if wanted_speed >= 0.01 and gap <= 1e-9 { climbing.restart_count never called }
-  claim if wanted_speed >= 0.01 and gap >= 2.2e-8 { climbing.restart_count.calls.size == 1 }
+  spec is_moving = wanted_speed >= 0.01
+  claim if is_moving and gap <= spindle.most_rounding_gap { climbing.restart_count never called }
+  claim if is_moving and gap >= spindle.least_tempo_gap { climbing.restart_count.calls.size == 1 }
 
   change((edit it) => it.set_speed(wanted_speed))
 }
 
-// This is Climb's own change of speed, and not hers.
 pub fn climb_to(wanted_speed: F64) {
-  @past.add(@shaft, @shaft.time)
-  @shaft.set_speed(wanted_speed)
+  change((edit it) => it.set_speed(wanted_speed), is_step: true)
 }
 
-pub fn sweep_to(wanted_speed: F64) { @shaft.sweep_to(wanted_speed) }
+pub fn sweep_to(wanted_speed: F64) { change((edit it) => it.sweep_to(wanted_speed)) }
 
 pub fn grab_crank(pointer: Int, angle: F64) {
   @hand = pointer
-  @shaft.grab_crank(angle)
+  change((edit it) => it.grab_crank(angle))
 }
 
 pub fn move_crank(pointer: Int, angle: F64) {
-  if @hand == pointer { @shaft.move_crank(angle) }
+  if @hand == pointer { change((edit it) => it.move_crank(angle)) }
 }
 
 pub fn release_crank(pointer: Int) {

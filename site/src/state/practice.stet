@@ -5,7 +5,7 @@ import ../rules/pancakes { Pancake, Topping }
 import ../rules/score { Mark }
 import ../rules/sound_heard { Hearing }
 import ../rules/taps { Attempt }
-import ../rules/tempo { Zone }
+import ../rules/tempo
 import ../rules/timing { Timing }
 import ./climbing
 import ./motion
@@ -40,12 +40,12 @@ pub live left_to_right = Topping.all.filter(it => is_mine(it))
 
 live marks_by_place = @sessions.map(it => score.marks(it.attempt))
 
-pub fn Session.zone(self) -> Zone { tempo.zone(motion.rate(@attempt.slices)) }
+pub fn Session.is_beat(self) -> Bool { motion.is_beat(@attempt.slices) }
 
 pub fn is_mine(topping: Topping) -> Bool { @sessions.any(it => it.topping == topping) }
 
 pub fn can_tap(topping: Topping) -> Bool {
-  @sessions.any(it => it.topping == topping and it.zone() == :beat)
+  @sessions.any(it => it.topping == topping and it.is_beat())
 }
 
 pub fn place_of(topping: Topping) -> Int? { @sessions.find_where(it => it.topping == topping) }
@@ -143,7 +143,7 @@ fn save_tap_if_beat(topping: Topping, time: F64, pointer: Int?, hearing: Hearing
   claim @sessions.size == old @sessions.size
   claim every i, was in old @sessions { was.topping == topping or identical(@sessions[i], was) }
 
-  place = @sessions.find_where(it => it.topping == topping and it.zone() == :beat) else return
+  place = @sessions.find_where(it => it.topping == topping and it.is_beat()) else return
   edit session = @sessions[place]
   session.attempt.add(timing_as_heard(hearing, time, session.attempt.slices), pointer: pointer)
   session.taps_made += 1
@@ -161,7 +161,7 @@ fn timing_as_heard(hearing: Hearing, time: F64, slices: Slices) -> Timing? {
   }
 
   // The sound can still be at rest, or a chord, when the picture is already a beat.
-  if tempo.zone(timed.shaft.speed() * F64(slices)) == :beat { timed } else { none }
+  if tempo.is_beat(timed.shaft.speed(), slices) { timed } else { none }
 }
 
 // Which part this pointer has tapped and is still down on, and which of its taps that was.

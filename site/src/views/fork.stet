@@ -1,7 +1,6 @@
 // The fork above a plate, which flicks each time that a cut passes under it.
 import ../rules/cuts
 import ../rules/pancakes { Pancake }
-import ../rules/tempo
 import ../state/motion
 import ../state/practice
 
@@ -11,7 +10,7 @@ const flick_seconds = 0.09
 // strobe.
 fn flick(slices: cuts.Slices) -> F64 {
   if motion.speed == 0.0 { return 0.0 }
-  if tempo.zone(motion.rate(slices)) != :beat { return 0.7 }
+  if not motion.is_beat(slices) { return 0.7 }
   turns_since_cut = cuts.to_turns(motion.shaft.position.floor_mod(cuts.slice_width(slices)))
   (-turns_since_cut / motion.speed / flick_seconds).exp()
 }

@@ -2,6 +2,7 @@
 import ../rules/pancakes { Pancake }
 import ../rules/score { Mark, Verdict }
 import ../state/band
+import ../state/motion
 import ../state/practice { Session }
 import ./marks { Marks, Symbol }
 import ./pancake { Batter, Plate, Slicing }
@@ -81,8 +82,8 @@ view Tally(marks: [Mark]) {
 }
 
 pub fn headline(session: Session) -> Text {
-  if session.zone() == :still { return "Crank it to carry on" }
-  if session.zone() != :beat { return "Too fast to tap" }
+  if motion.speed == 0.0 { return "Crank it to carry on" }
+  if not session.is_beat() { return "Too fast to tap" }
   tap = session.attempt.taps.last() else return "Your turn"
   mark = score.mark_of(tap.judgment else return "Can’t judge that tap")
   match mark.verdict {
