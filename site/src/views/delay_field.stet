@@ -1,7 +1,10 @@
-// The field in which the player says how late her headphones are.
+// The field in which the player says how late her headphones are. It shows the delay in force
+// whenever she isn't in it.
 import browser
-import ../rules/headphone_delay
+import ../rules/headphone_delay { Delay }
 import ../state/practice
+import ./dish
+import ./number_field { NumberField }
 
 // What she types then takes its place, wherever in the field she clicked.
 fn select_number() {
@@ -10,42 +13,28 @@ fn select_number() {
 
 pub view HeadphoneDelay() {
   var typed = "{practice.delay}"
-  var is_refused = false
 
-  fn show_delay_in_force() {
-    @typed = "{practice.delay}"
-    @is_refused = false
-  }
+  fn show_delay_in_force() { @typed = "{practice.delay}" }
 
-  fn submit() {
-    delay = headphone_delay.parse_delay(@typed) else {
-      @is_refused = true
-      return
-    }
-
+  fn set(delay: Delay) {
     practice.set_delay(delay)
     show_delay_in_force()
-    if practice.sessions.last() is some(newest) { Window.focus("dish-{newest.topping.name}") }
+    dish.focus_newest_part()
   }
 
-  <form on.submit={submit()}>
-    <label for="delay">"Headphone delay"</label>
-    <input
+  <div class="delay">
+    <NumberField
+      typed={edit @typed}
+      parse={headphone_delay.parse_delay}
+      allowed="0 to {headphone_delay.most_ms} ms"
       id="delay"
       aria-describedby="delay-unit"
-      aria-invalid={@is_refused}
-      autocomplete="off"
-      enterkeyhint="go"
-      value={edit @typed}
+      on.accept={set(value)}
       on.focus={select_number()}
-      on.input={@is_refused = false}
       on.blur={show_delay_in_force()}
-    />
-    <span id="delay-unit">"ms"</span>
-    if @is_refused {
-      <p class="refusal" role="alert">
-        "Choose a whole number from 0 to {headphone_delay.most_ms} ms."
-      </p>
-    }
-  </form>
+    >
+      view before() { <label for="delay">"Headphone delay"</label> }
+      view after() { <span id="delay-unit">"ms"</span> }
+    </NumberField>
+  </div>
 }

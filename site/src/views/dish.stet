@@ -1,6 +1,6 @@
 // A plate with its pancake and its fork. The whole picture is a button that holds the fork down.
 import math { tau }
-import ../rules/pancakes { Pancake }
+import ../rules/pancakes { Pancake, Topping }
 import ../state/band
 import ../state/forks
 import ../state/keys
@@ -13,6 +13,15 @@ import ./pancake { Batter, Blurred, Plate, Slicing }
 // The plates turn anticlockwise, so their cuts reach the fork in the order of a clock's hours.
 live rotation = -360.0 * motion.phase
 
+pub fn id_of(topping: Topping) -> HtmlName { "dish-{topping.name}" }
+
+// After she has used a control, the next Space should tap her part and not work that control.
+pub fn focus_newest_part(otherwise: Topping? = none) {
+  if (practice.sessions.last()?.topping else otherwise) is some(topping) {
+    Window.focus(id_of(topping))
+  }
+}
+
 pub view Dish(cake: Pancake) {
   live is_down = forks.is_down(cake.topping)
   live wave_outline = wave(cake.slices)
@@ -20,7 +29,7 @@ pub view Dish(cake: Pancake) {
   // The empty on.pointermove captures the pointer, so letting go is heard wherever it happens.
   <button
     class="dish plain"
-    id="dish-{cake.topping.name}"
+    id={id_of(cake.topping)}
     aria-label="{cake.topping.label} fork"
     aria-keyshortcuts={cake.topping.letter}
     aria-pressed={@is_down}

@@ -54,7 +54,7 @@ view Knife(cake: Pancake) {
 fn take_over(cake: Pancake) {
   band.take_over(cake)
   Window.scroll_into_view("coach")
-  for session in practice.sessions { Window.scroll_into_view("dish-{session.topping.name}") }
+  for session in practice.sessions { Window.scroll_into_view(dish.id_of(session.topping)) }
 }
 
 view Switches(cake: Pancake) {

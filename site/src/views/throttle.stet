@@ -7,6 +7,7 @@ import ../state/climbing
 import ../state/motion
 import ../state/practice
 import ./delay_field { HeadphoneDelay }
+import ./dish
 
 pub view Throttle() {
   <div class="throttle">
@@ -52,9 +53,7 @@ view Slider() {
 // The focus goes to her plate, so that the next Space is a tap and doesn't switch Climb off.
 fn switch_climb(is_on: Bool) {
   climbing.switch(is_on)
-  if is_on and practice.sessions.last() is some(newest) {
-    Window.focus("dish-{newest.topping.name}")
-  }
+  if is_on { dish.focus_newest_part() }
 }
 
 view Climb() {
