@@ -1,9 +1,9 @@
 // When Climb takes a step, and how large. Three against four opens at 90 and 120 bpm, where a turn
 // takes 2,000 ms.
-import test_tabs { open_tab, role, wait }
+import test_tabs { wait }
 import ../helpers {
-  FakeSpeaker, climb_from, climb_status, figures, in_time, mark_count, open_with_parts, play,
-  set_delay, set_tempo,
+  FakeSpeaker, climb_from, climb_status, figures, in_time, open_with_parts, play, set_delay,
+  set_tempo,
 }
 import ./speaker { Speaker }
 
@@ -11,24 +11,6 @@ with test_tabs, Speaker = FakeSpeaker {}
 
 fn both_in_time(from: F64, turn_ms: F64, turns: Int) -> List<(Int, Text)> {
   in_time("a", 3, from, turn_ms, turns) + in_time("s", 4, from, turn_ms, turns)
-}
-
-test "Climb is there while she has a part, and starts off each time" {
-  tab = open_tab("/?slices=4-5-6")
-  switch = role(:switch, "Climb")
-  expect tab.count(switch) == 0
-  tab.click("Tap Blueberry")
-  expect not tab.is_checked(switch) and not tab.is_visible("Clean turns: 0 of 4.")
-  tab.click(switch)
-  tab.press("space")
-  expect mark_count(tab) == 1
-  for label in ["Tap Strawberry", "Tap Kiwi", "Tap Strawberry"] { tab.click(label) }
-
-  expect tab.is_checked(switch) and tab.is_visible("Clean turns: 0 of 4.")
-  tab.click(each("Hand it back", "Remove Kiwi", "Hemiola 2:3", "Spin up to a chord"))
-  expect tab.count(switch) == 0
-  tab.click("Tap Blueberry")
-  expect not tab.is_checked(switch)
 }
 
 test "four clean turns raise her busiest part by 4 bpm, and the others follow" {

@@ -10,15 +10,10 @@
 
 input[type="range"] { flex: 1; width: auto; min-width: 9rem; margin: 0 0.5rem; accent-color: var(--butter); --primary: var(--butter); }
 
-.climb { display: flex; align-items: center; gap: 0.7rem; padding-left: 0.5rem; --primary: var(--butter); }
-.climb label { align-items: center; color: inherit; white-space: nowrap; }
-.climb p { margin: 0; color: var(--butter); font-variant-numeric: tabular-nums; white-space: nowrap; }
-
 .throttle .spin-up { border-color: var(--butter); color: var(--butter); font-weight: 700; }
 
 @container (max-width: 46rem) {
   .throttle { padding-inline: 0.4rem; column-gap: 0.3rem; }
-  .climb { flex-basis: 100%; order: -2; }
   input[type="range"] { flex-basis: 100%; order: -1; }
   button :global(svg) { display: none; }
 }
