@@ -52,10 +52,7 @@ view Page() {
     <Counter/>
     <div class="panels" class.two-parts={practice.sessions.size == 2}>
       <Timeline/>
-      for topping in practice.left_to_right {
-        place = practice.place_of(topping) else continue
-        <Report session={practice.sessions[place]}/>
-      }
+      for session in practice.left_to_right { <Report session={session}/> }
       if practice.sessions.is_empty() { <Chord/> }
     </div>
     if keys.is_help_open { <Help/> }

@@ -36,7 +36,7 @@ pub var delay: Delay = 0
 tested claim every session in @sessions { session.attempt.delay == @delay }
 
 // Her parts in the order of their pancakes and keys, so that her left hand's is on the left.
-pub live left_to_right = Topping.all.filter(it => is_mine(it))
+pub live left_to_right = @sessions.sorted_by(it => Int(it.topping))
 
 live marks_by_place = @sessions.map(it => score.marks(it.attempt))
 
@@ -48,7 +48,7 @@ pub fn can_tap(topping: Topping) -> Bool {
   @sessions.any(it => it.topping == topping and it.is_beat())
 }
 
-pub fn place_of(topping: Topping) -> Int? { @sessions.find_where(it => it.topping == topping) }
+fn place_of(topping: Topping) -> Int? { @sessions.find_where(it => it.topping == topping) }
 
 pub fn marks(topping: Topping) -> List<Mark> {
   if place_of(topping) is some(place) { @marks_by_place[place] } else { [] }

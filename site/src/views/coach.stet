@@ -18,8 +18,10 @@ pub view Coach() {
 
 fn hint(has_keys: Bool) -> Text {
   if band.zone == :still { return "The spindle is at rest. Wind the crank to start it." }
-  if practice.left_to_right is [only] { return one_part_hint(only, has_keys) }
-  if practice.left_to_right is [left, right] { return two_part_hint(left, right, has_keys) }
+  if practice.left_to_right is [only] { return one_part_hint(only.topping, has_keys) }
+  if practice.left_to_right is [left, right] {
+    return two_part_hint(left.topping, right.topping, has_keys)
+  }
 
   // On a touch screen the sound can't start until a finger has lifted, so a pin comes first.
   if @idle_letter is some(letter) and band.held.size == 0 {

@@ -34,13 +34,12 @@ view Verdicts() {
   live are_two = practice.sessions.size == 2
 
   <div class="verdicts" class.two={@are_two}>
-    for topping in practice.left_to_right {
-      place = practice.place_of(topping) else continue
+    for session in practice.left_to_right {
       <div>
         if @are_two {
-          <b style.color={topping.color}>{topping.label}</b>
+          <b style.color={session.topping.color}>{session.topping.label}</b>
         }
-        <p class="verdict">{report.headline(practice.sessions[place])}</p>
+        <p class="verdict">{report.headline(session)}</p>
       </div>
     }
   </div>
