@@ -1,7 +1,32 @@
 import test_tabs { css, open_tab, wait }
-import ./helpers { FakeSpeaker, slice_counts }
+import ./helpers {
+  FakeSpeaker, mark_count, now_ms, play, rates, shown_headline, slice_counts, sounding, taps_on,
+}
+import ./rules/cuts
 
 with test_tabs, Speaker = FakeSpeaker {}
+
+test "the steps in README.md lead from three against four to its chord, and to tapping a part" {
+  tab = open_tab("/")
+  tab.set_frame_rate(4)
+  for key in ["a", "s"] { tab.key_down(key) }
+
+  expect sounding() == [3, 4] and rates(tab) == ["90 bpm", "120 bpm"]
+  for key in ["a", "s"] { tab.key_up(key) }
+
+  tab.click("Spin up to a chord")
+  wait(7s)
+  expect sounding() == [3, 4] and rates(tab) == ["C4 · 262 Hz", "F4 · 349 Hz"]
+  expect tab.is_visible("Perfect fourth")
+  tab.click("Tap Strawberry")
+  expect sounding() == [3] and rates(tab) == ["90 bpm", "120 bpm"]
+
+  // The sweep has left the spindle partway to one of Strawberry's cuts, which are 500 ms apart.
+  position = (Speaker.play.calls.last() else panic("no orders")).args.position
+  cut_ms = now_ms() + 500 - position % cuts.slice_width(4) * 2000 / cuts.ticks_per_turn
+  play(tab, taps_on("s", [cut_ms]))
+  expect shown_headline(tab) == "On time" and mark_count(tab) == 1
+}
 
 test "a pancake is drawn with the equal slices that it's cut into" {
   tab = open_tab("/")
