@@ -1,4 +1,4 @@
-form { position: relative; display: flex; flex-flow: row nowrap; justify-content: center; align-items: center; width: 100%; }
+form { position: relative; display: flex; flex-flow: row nowrap; justify-content: center; align-items: center; }
 
 input {
   flex: none;

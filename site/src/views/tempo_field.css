@@ -1,5 +1,5 @@
-.tempo { width: 100%; }
-.tempo :global(form) { gap: 0 0.3rem; }
+.tempo { display: contents; }
+.tempo :global(form) { gap: 0 0.3rem; width: 100%; }
 
 /* The width is for the longest rates, so that the field keeps still as the speed changes. */
 .rate { min-width: 5.6rem; margin: 0; color: var(--counter-muted); font-size: 0.85rem; font-variant-numeric: tabular-nums; text-align: center; white-space: nowrap; }
